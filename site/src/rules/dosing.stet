@@ -1,0 +1,115 @@
+// How much of a replacement does the job of the house hop.
+import ./hops { Lot }
+import ./recipe { Addition, HouseHop, Recipe, Stage }
+
+pub type Share = Int where 1 <= it <= 100
+
+// One lot's percentage of a blend, by weight. A lot by itself is a single part of 100%.
+pub data Part { lot: Lot, share: Share }
+
+// What's weighed out of one lot for one addition.
+pub data Dose { lot: Lot, addition: Addition, grams: Size }
+
+// The lab figure that a stage is matched by, in hundredths: alpha acid in the kettle, and oil for
+// a dry hop.
+pub fn potency(lot: Lot, stage: Stage) -> Int? {
+  if stage.is_kettle { lot.alpha?.units } else { lot.oil?.units }
+}
+
+pub fn house_potency(hop: HouseHop, stage: Stage) -> Int {
+  if stage.is_kettle { hop.alpha.units } else { hop.oil.units }
+}
+
+// The potency of the parts once they're mixed, in ten-thousandths.
+pub fn blend_potency(parts: [Part], stage: Stage) -> Int? {
+  claim (result is none) == parts.any(part => potency(part.lot, stage) is none)
+  claim if result is some(total) { total == mixed_potency(parts, stage) }
+
+  var total = 0
+  for part in parts { total += part.share * try potency(part.lot, stage) }
+  total
+}
+
+spec fn known_potency(lot: Lot, stage: Stage) -> Int { potency(lot, stage) else 0 }
+
+spec fn mixed_potency(parts: [Part], stage: Stage) -> Int {
+  parts.sum(part => part.share * known_potency(part.lot, stage))
+}
+
+spec fn gram_of_each(parts: [Part], stage: Stage) -> Int {
+  parts.sum(part => known_potency(part.lot, stage))
+}
+
+spec fn brought(doses: [Dose], stage: Stage) -> Int {
+  doses.sum(dose => dose.grams * known_potency(dose.lot, stage))
+}
+
+// Replaces one addition with a dose of each part, rounded up to a whole gram.
+pub fn match_addition(hop: HouseHop, addition: Addition, parts: [Part]) -> List<Dose>? {
+  require not parts.is_empty()
+  spec wanted = addition.grams * house_potency(hop, addition.stage)
+
+  // No dose is guessed. It's unknown just when a lab figure that it needs is missing.
+  claim (result is none) == parts.any(part => potency(part.lot, addition.stage) is none)
+
+  // The doses bring what the house hop did, and are over by less than a gram of each lot.
+  claim if result is some(doses) {
+    0 <= brought(doses, addition.stage) - wanted < gram_of_each(parts, addition.stage)
+  }
+
+  claim if result is some(doses) { doses.map(dose => dose.lot) == parts.map(part => part.lot) }
+
+  target = addition.grams * house_potency(hop, addition.stage)
+  blended = try blend_potency(parts, addition.stage)
+  var doses = List<Dose>()
+  for at, part in parts {
+    // So far, the doses bring their parts' share of the target, plus what rounding up has added.
+    invariant 0
+      <= brought(doses, addition.stage) * blended
+        - target * mixed_potency(parts[..at], addition.stage)
+      <= (blended - 1) * gram_of_each(parts[..at], addition.stage)
+
+    grams = (target * part.share).ceil_div(blended)
+    proof scaled_rounding(
+      grams,
+      blended,
+      target * part.share,
+      known_potency(part.lot, addition.stage),
+    )
+    doses.push(Dose { lot: part.lot, addition, grams })
+  }
+
+  doses
+}
+
+proof fn scaled_rounding(quotient: Int, divisor: Int, dividend: Int, scale: Int) {
+  require 0 <= quotient * divisor - dividend < divisor and scale >= 0
+  claim 0 <= quotient * scale * divisor - dividend * scale <= (divisor - 1) * scale
+}
+
+// All the hops that go into one batch.
+pub data Bill { doses: List<Dose> }
+
+pub fn Bill.grams_of(self, lot: Lot) -> Int {
+  @doses.sum(dose => if dose.lot.id == lot.id { dose.grams } else { 0 })
+}
+
+// Each lot that the bill draws on, once.
+pub fn Bill.lots(self) -> List<Lot> { Map.of(@doses, dose => (dose.lot.id, dose.lot)).values() }
+
+pub fn house_bill(recipe: Recipe) -> Bill {
+  lot = recipe.hop.lot()
+  Bill { doses: recipe.additions.map(addition => Dose { lot, addition, grams: addition.grams }) }
+}
+
+// The whole recipe with the parts in place of the house hop, if every dose is known.
+pub fn matched_bill(recipe: Recipe, parts: [Part]) -> Bill? {
+  require not parts.is_empty()
+
+  var doses = List<Dose>()
+  for addition in recipe.additions {
+    doses.append(try match_addition(recipe.hop, addition, parts))
+  }
+
+  Bill { doses }
+}

@@ -1,0 +1,52 @@
+// A brewery whose numbers are round enough to check by hand.
+import ./dosing { Part }
+import ./hops { Lot }
+import ./recipe { Addition, HouseHop, Recipe }
+
+pub const pale = Recipe {
+  name: "Test Pale",
+  liters: 1000,
+  gravity: 1.050,
+  other_costs: 800,
+  hop: HouseHop {
+    name: "Old",
+    alpha: 10,
+    oil: 2,
+    stock: 14,
+    price: 20,
+    ratings: [4, 2, 2, 1, 1, 3],
+  },
+  additions: [
+    Addition { stage: :boil, minutes: 60, grams: 1000 },
+    Addition { stage: :whirlpool, minutes: 20, grams: 2000 },
+    Addition { stage: :dry_hop, grams: 4000 },
+  ],
+}
+
+// Twice as strong as the house hop, and fruitier.
+pub const bold = Lot {
+  id: 1,
+  name: "Bold",
+  alpha: 20,
+  oil: 4,
+  stock: 20,
+  price: 30,
+  ratings: [4, 5, 2, 1, 1, 1],
+}
+
+// Half as strong as the house hop, with the same aroma.
+pub const mild = Lot {
+  id: 2,
+  name: "Mild",
+  alpha: 5,
+  oil: 1,
+  stock: 140,
+  price: 15,
+  ratings: [4, 2, 2, 1, 1, 3],
+}
+
+pub fn alone(lot: Lot) -> List<Part> { [Part { lot, share: 100 }] }
+
+pub fn mixed(first: Lot, second: Lot) -> List<Part> {
+  [Part { lot: first, share: 20 }, Part { lot: second, share: 80 }]
+}

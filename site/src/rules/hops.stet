@@ -1,0 +1,37 @@
+// A lot of hops, and what's known about it. A figure that's missing is none, and never a zero.
+
+pub type Tenths = Decimal(1)
+pub type Hundredths = Decimal(2)
+pub type Thousandths = Decimal(3)
+
+// These ranges are wider than any real hop's. They catch a slipped decimal point, and a zero that
+// was meant as "not tested".
+pub type Alpha = Hundredths where 0.5 <= it <= 40, "Alpha acid is from 0.5 to 40%."
+pub type Oil = Hundredths where 0.1 <= it <= 10, "Oil is from 0.1 to 10 mL per 100 g."
+pub type Stock = Thousandths where 0 <= it <= 1_000_000, "Stock is from 0 to 1,000,000 kg."
+pub type Price = Hundredths where 0 <= it <= 100_000, "A price is from 0 to 100,000 per kg."
+pub type Rating = Tenths where 0 <= it <= 5, "A rating is from 0 to 5."
+
+pub table Note | label: Str {
+  citrus       | "Citrus"
+  tropical     | "Tropical"
+  stone_fruit  | "Stone fruit"
+  floral       | "Floral"
+  herbal       | "Herbal"
+  pine         | "Pine"
+}
+
+// `ratings` has the brewer's own rating for each Note, in that order.
+pub data Lot {
+  key id: Int,
+  name: Text,
+  alpha: Alpha? = none,
+  oil: Oil? = none,
+  stock: Stock? = none,
+  price: Price? = none,
+  ratings: [Rating?; 6] = [none; 6],
+}
+
+pub fn Lot.rating(self, note: Note) -> Rating? { @ratings[Int(note)] }
+
+pub fn Lot.has_lab_figures(self) -> Bool { @alpha is not none and @oil is not none }
