@@ -1,5 +1,5 @@
 // A brewery whose numbers are round enough to check by hand.
-import ./dosing { Part }
+import ./dosing { Bill, Part, matched_bill }
 import ./hops { Lot }
 import ./recipe { Addition, HouseHop, Recipe }
 
@@ -49,4 +49,8 @@ pub fn alone(lot: Lot) -> List<Part> { [Part { lot, share: 100 }] }
 
 pub fn mixed(first: Lot, second: Lot) -> List<Part> {
   [Part { lot: first, share: 20 }, Part { lot: second, share: 80 }]
+}
+
+pub fn bill_for(parts: [Part]) -> Bill {
+  matched_bill(pale, parts) else panic("a lab figure is missing")
 }

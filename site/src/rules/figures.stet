@@ -1,0 +1,73 @@
+// The four figures that a brewer weighs. Each comes from a batch's doses, and is none if something
+// that it needs is unknown.
+import ./aroma
+import ./dosing { Bill }
+import ./estimates
+import ./hops { Hundredths, Lot, Thousandths }
+import ./recipe { Recipe }
+
+pub data Figures {
+  aroma_difference: Hundredths? = none,
+  beer_lost: Hundredths? = none,
+  cost_per_liter: Thousandths? = none,
+  batches_covered: Int? = none,
+}
+
+pub fn Figures.of(recipe: Recipe, bill: Bill) -> Figures {
+  Figures {
+    aroma_difference: aroma.profile(recipe, bill)?.difference(aroma.house_profile(recipe)),
+    beer_lost: beer_lost(recipe, bill),
+    cost_per_liter: cost_per_liter(recipe, bill),
+    batches_covered: batches_covered(bill),
+  }
+}
+
+// The liters that stay in the spent hops, which can't be more than the batch.
+pub fn beer_lost(recipe: Recipe, bill: Bill) -> Hundredths {
+  milliliters = bill.doses.sum(dose => dose.grams * estimates.soak(dose.addition.stage))
+  min(Hundredths.units(milliliters).div(10, :half_up), Hundredths(recipe.liters))
+}
+
+pub fn packaged(recipe: Recipe, bill: Bill) -> Hundredths {
+  Hundredths(recipe.liters) - beer_lost(recipe, bill)
+}
+
+pub fn lot_cost(bill: Bill, lot: Lot) -> Hundredths? {
+  Hundredths.units((try lot.price).units * bill.grams_of(lot)).div(1000, :half_up)
+}
+
+pub fn batch_cost(recipe: Recipe, bill: Bill) -> Hundredths? {
+  var total: Hundredths = recipe.other_costs
+  for lot in bill.lots() { total += try lot_cost(bill, lot) }
+  total
+}
+
+// This is also none if the hops soak up the whole batch.
+pub fn cost_per_liter(recipe: Recipe, bill: Bill) -> Thousandths? {
+  cost = try batch_cost(recipe, bill)
+  Thousandths.from_ratio(cost.units, packaged(recipe, bill).units, :half_up)
+}
+
+// Whether every lot in a bill is known to have the stock for this many batches.
+pub spec fn has_stock_for(bill: Bill, batches: Int) -> Bool {
+  every dose in bill.doses {
+    dose.lot.stock is some(stock) and batches * bill.grams_of(dose.lot) <= stock.units
+  }
+}
+
+// The whole batches that can be brewed before any lot runs out.
+pub fn batches_covered(bill: Bill) -> Int? {
+  claim if result is some(batches) {
+    has_stock_for(bill, batches) and not has_stock_for(bill, batches + 1)
+  }
+
+  if bill.doses.any(dose => dose.lot.stock is none) { return none }
+  bill.doses.filter_map(dose => batches_from(bill, dose.lot)).min()
+}
+
+// The whole batches that one lot lasts. It's none if its stock is unknown, or none of it is used.
+pub fn batches_from(bill: Bill, lot: Lot) -> Int? {
+  grams = bill.grams_of(lot)
+  if grams <= 0 { return none }
+  (try lot.stock).units / grams
+}
