@@ -1,6 +1,8 @@
 // A brewery whose numbers are round enough to check by hand.
 import ./dosing { Bill, Part, matched_bill }
+import ./appraisal { Appraisal, Candidate }
 import ./hops { Lot }
+import ./scale { Scale }
 import ./recipe { Addition, HouseHop, Recipe }
 
 pub const pale = Recipe {
@@ -8,6 +10,7 @@ pub const pale = Recipe {
   liters: 1000,
   gravity: 1.050,
   other_costs: 800,
+  batches_needed: 10,
   hop: HouseHop {
     name: "Old",
     alpha: 10,
@@ -54,3 +57,9 @@ pub fn mixed(first: Lot, second: Lot) -> List<Part> {
 pub fn bill_for(parts: [Part]) -> Bill {
   matched_bill(pale, parts) else panic("a lab figure is missing")
 }
+
+pub fn appraised(parts: [Part]) -> Appraisal {
+  Appraisal(pale, Scale.of(pale) else panic("it has hops"), Candidate { id: 1, name: "Any", parts })
+}
+
+pub fn field_of(lots: [Lot]) -> List<Appraisal> { lots.map(lot => appraised(alone(lot))) }

@@ -6,6 +6,7 @@ pub type Gravity = Thousandths where 1 <= it <= 1.2, "Gravity is from 1.000 to 1
 pub type BatchCost = Hundredths where 0 <= it <= 10_000_000, "Costs are from 0 to 10,000,000."
 pub type Grams = Int where 0 <= it <= 2_000_000, "An addition is from 0 to 2,000,000 grams."
 pub type Minutes = Int where 0 <= it <= 240, "A time is from 0 to 240 minutes."
+pub type BatchCount = Int where 1 <= it <= 1000, "The batches to cover are from 1 to 1,000."
 
 pub table Stage | label: Str  | is_kettle: Bool {
   boil          | "Boil"      | true
@@ -54,13 +55,14 @@ pub fn HouseHop.lot(self) -> Lot {
 }
 
 // `liters` is what a batch would package if its hops soaked up nothing, and `other_costs` is what
-// a batch costs without them.
+// a batch costs without them. `batches_needed` is how long the shortage is expected to last.
 pub data Recipe {
   name: Text,
   liters: Volume,
   gravity: Gravity,
   other_costs: BatchCost,
   currency: Currency = :dollar,
+  batches_needed: BatchCount,
   hop: HouseHop,
   additions: List<Addition>,
 }

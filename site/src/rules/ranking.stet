@@ -1,0 +1,137 @@
+// Who wins, for a given set of weights.
+import ./appraisal { Appraisal }
+import ./figures
+import ./hops { Tenths }
+import ./scale { Criterion }
+
+pub const max_weight = 100
+
+pub type Weight = Int where 0 <= it <= max_weight
+
+// How much each Criterion matters, in that order.
+pub data Weights { values: [Weight; 4] = [50, 15, 25, 10] }
+
+pub fn Weights.get(self, criterion: Criterion) -> Weight { @values[Int(criterion)] }
+
+pub fn Weights.changed(self, criterion: Criterion, weight: Weight) -> Weights {
+  var values = @values
+  values[Int(criterion)] = weight
+  Weights { values }
+}
+
+pub fn Weights.sum(self) -> Int { Criterion.all.sum(criterion => Int(@get(criterion))) }
+
+// Why a candidate is left out of the ranking.
+pub type Obstacle = lab_figure_missing | stock_unknown | short_of_stock | figure_unknown(Criterion)
+
+// Scoring an unknown as zero wouldn't be enough. If two blends shared the lot, it could cost the
+// better one more points than the worse, and so hand the worse one the win.
+pub fn obstacle(entry: Appraisal, weights: Weights) -> Obstacle? {
+  if not entry.candidate.parts.all(part => part.lot.has_lab_figures()) {
+    return :lab_figure_missing
+  }
+
+  batches = entry.figures.batches_covered else return :stock_unknown
+  if batches < 1 { return :short_of_stock }
+  for criterion in Criterion.all {
+    if weights.get(criterion) > 0 and entry.points(criterion) is none {
+      return :figure_unknown(criterion)
+    }
+  }
+
+  none
+}
+
+// The sum of each weight times its points, or none for a candidate that isn't ranked.
+pub fn total(entry: Appraisal, weights: Weights) -> Tenths? {
+  claim if result is not none { is_fit_to_win(entry, weights) }
+
+  if obstacle(entry, weights) is not none { return none }
+
+  // Any points that are still unknown have no weight.
+  Criterion.all.sum(criterion => (entry.points(criterion) else 0) * weights.get(criterion))
+}
+
+// None of its lots lacks a lab figure, they have the stock for a batch, and no figure that counts
+// toward its score is unknown.
+pub spec fn is_fit_to_win(entry: Appraisal, weights: Weights) -> Bool {
+  is_tested = every part in entry.candidate.parts {
+    part.lot.alpha is not none and part.lot.oil is not none
+  }
+
+  is_known = every criterion: Criterion {
+    weights.get(criterion) == 0 or entry.points(criterion) is not none
+  }
+
+  is_tested and is_known and entry.bill is some(bill) and figures.has_stock_for(bill, 1)
+}
+
+// The weighted average of the points. Ranks go by the total, which isn't rounded.
+pub fn score(entry: Appraisal, weights: Weights) -> Tenths? {
+  if weights.sum() <= 0 { return none }
+  (try total(entry, weights)).div(weights.sum(), :half_up)
+}
+
+pub fn totals(field: [Appraisal], weights: Weights) -> List<Tenths?> {
+  field.map(entry => total(entry, weights))
+}
+
+// The position of the candidate that beats all the others. In a tie, there's none.
+pub fn winner(field: [Appraisal], weights: Weights) -> Size? {
+  claim if result is some(at) { at < field.size and is_fit_to_win(field[at], weights) }
+  claim every at in 0..field.size { (result == at) == beats_the_rest(totals(field, weights), at) }
+
+  highest(totals(field, weights))
+}
+
+fn beats(mine: Tenths?, theirs: Tenths?) -> Bool {
+  own = mine else return false
+  own > (theirs else return true)
+}
+
+spec fn beats_the_rest(scores: [Tenths?], at: Int) -> Bool {
+  scores[at] is not none
+    and every other in 0..scores.size { other == at or beats(scores[at], scores[other]) }
+}
+
+fn highest(scores: [Tenths?]) -> Size? {
+  claim if result is some(at) { at < scores.size and beats_the_rest(scores, at) }
+  claim if result is none {
+    every at in 0..scores.size { not beats_the_rest(scores, at) }
+  }
+
+  if scores.is_empty() { return none }
+  var best: Size = 0
+  for at, contender in scores {
+    invariant best < scores.size
+      and every earlier in 0..at { not beats(scores[earlier], scores[best]) }
+
+    if beats(contender, scores[best]) { best = at }
+  }
+
+  for at, contender in scores {
+    if at != best and contender == scores[best] { return none }
+  }
+
+  if scores[best] is not none { best } else { none }
+}
+
+// `at` is a position in the field. Candidates that tie share a rank.
+pub data Place { key at: Size, rank: Int? }
+
+// The field from best to worst, and then those that aren't ranked.
+pub fn places(field: [Appraisal], weights: Weights) -> List<Place> {
+  claim result.size == field.size
+  claim every place in result {
+    place.at < field.size and (place.rank is none or is_fit_to_win(field[place.at], weights))
+  }
+
+  scores = totals(field, weights)
+  var found = List<Place>()
+  for at, own in scores {
+    rank = own.map(_ => 1 + scores.count(other => beats(other, own)))
+    found.push(Place { at, rank })
+  }
+
+  found.sorted_by(place => place.rank else Int.max_value())
+}
