@@ -2,12 +2,16 @@
 // that it imports knows of the weights, so they can't change a dose or a figure.
 import ./dosing { Bill, Part, matched_bill }
 import ./figures { Figures }
-import ./hops { Hundredths, Tenths }
+import ./hops { Lot, Tenths }
 import ./recipe { Recipe }
 import ./scale { Criterion, Scale }
 
 // A lot or a blend that might replace the house hop.
 pub data Candidate { key id: Int, name: Text, parts: List<Part> } where not parts.is_empty()
+
+pub fn Candidate.of(lot: Lot) -> Candidate {
+  Candidate { id: lot.id, name: lot.name, parts: [Part { lot, share: 100 }] }
+}
 
 pub fn Candidate.is_blend(self) -> Bool { @parts.size > 1 }
 
@@ -32,8 +36,4 @@ pub fn Appraisal.new(recipe: Recipe, scale: Scale, take candidate: Candidate) ->
 
 pub fn Appraisal.points(self, criterion: Criterion) -> Tenths? {
   @scale.points(@figures, criterion)
-}
-
-pub fn Appraisal.soaks_up_batch(self, recipe: Recipe) -> Bool {
-  @figures.beer_lost == Hundredths(recipe.liters)
 }

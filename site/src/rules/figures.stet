@@ -11,6 +11,7 @@ pub data Figures {
   beer_lost: Hundredths? = none,
   cost_per_liter: Thousandths? = none,
   batches_covered: Int? = none,
+  is_all_lost: Bool = false,
 }
 
 pub fn Figures.of(recipe: Recipe, bill: Bill) -> Figures {
@@ -19,6 +20,7 @@ pub fn Figures.of(recipe: Recipe, bill: Bill) -> Figures {
     beer_lost: beer_lost(recipe, bill),
     cost_per_liter: cost_per_liter(recipe, bill),
     batches_covered: batches_covered(bill),
+    is_all_lost: packaged(recipe, bill) == 0,
   }
 }
 

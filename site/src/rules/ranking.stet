@@ -1,4 +1,5 @@
 // Who wins, for a given set of weights.
+import json { Json }
 import ./appraisal { Appraisal }
 import ./figures
 import ./hops { Tenths }
@@ -9,7 +10,8 @@ pub const max_weight = 100
 pub type Weight = Int where 0 <= it <= max_weight
 
 // How much each Criterion matters, in that order.
-pub data Weights { values: [Weight; 4] = [50, 15, 25, 10] }
+pub data Weights { values: [Weight; 4] = [45, 15, 25, 15] }
+pub Weights is Json
 
 pub fn Weights.get(self, criterion: Criterion) -> Weight { @values[Int(criterion)] }
 
@@ -22,7 +24,23 @@ pub fn Weights.changed(self, criterion: Criterion, weight: Weight) -> Weights {
 pub fn Weights.sum(self) -> Int { Criterion.all.sum(criterion => Int(@get(criterion))) }
 
 // Why a candidate is left out of the ranking.
-pub type Obstacle = lab_figure_missing | stock_unknown | short_of_stock | figure_unknown(Criterion)
+pub type Obstacle =
+  | lab_figure_missing
+  | all_lost
+  | stock_unknown
+  | short_of_stock
+  | figure_unknown(Criterion)
+
+pub fn Obstacle.label(self) -> Text {
+  match self {
+    :lab_figure_missing | :figure_unknown(:loss) => "Lab figure missing"
+    :all_lost => "Soaks up the batch"
+    :stock_unknown | :figure_unknown(:supply) => "Stock missing"
+    :short_of_stock => "Short of one batch"
+    :figure_unknown(:aroma) => "Rating missing"
+    :figure_unknown(:cost) => "Price missing"
+  }
+}
 
 // Scoring an unknown as zero wouldn't be enough. If two blends shared the lot, it could cost the
 // better one more points than the worse, and so hand the worse one the win.
@@ -31,6 +49,7 @@ pub fn obstacle(entry: Appraisal, weights: Weights) -> Obstacle? {
     return :lab_figure_missing
   }
 
+  if entry.figures.is_all_lost { return :all_lost }
   batches = entry.figures.batches_covered else return :stock_unknown
   if batches < 1 { return :short_of_stock }
   for criterion in Criterion.all {

@@ -1,0 +1,29 @@
+// How each kind of amount is written.
+import ./figures { Figures }
+import ./hops { Hundredths, Thousandths }
+import ./recipe { Currency }
+import ./scale { Criterion }
+
+pub const unknown = "unknown"
+
+pub fn plain<D: Decimal>(amount: D) -> Text { amount.text().without_trailing_zeros().with_commas() }
+
+pub fn grams(amount: Int) -> Text { "{amount.with_commas()} g" }
+pub fn kilos(amount: Thousandths) -> Text { "{plain(amount)} kg" }
+pub fn grams_as_kilos(amount: Int) -> Text { kilos(Thousandths.units(amount)) }
+pub fn liters(amount: Hundredths) -> Text { "{amount.text().with_commas()} L" }
+pub fn percent(amount: Hundredths) -> Text { "{plain(amount)}%" }
+
+pub fn money<D: Decimal>(amount: D, currency: Currency) -> Text {
+  "{currency.sign}{amount.text().with_commas()}"
+}
+
+pub fn figure(found: Figures, criterion: Criterion, currency: Currency) -> Text? {
+  match criterion {
+    :aroma => (try found.aroma_difference).text()
+    :loss => liters(try found.beer_lost)
+    :cost if found.is_all_lost => "no beer left"
+    :cost => money(try found.cost_per_liter, currency)
+    :supply => (try found.batches_covered).with_commas()
+  }
+}

@@ -1,0 +1,184 @@
+// The house beer and every candidate, side by side, with the best first.
+import ../rules/appraisal { Appraisal }
+import ../rules/aroma
+import ../rules/dosing { Bill, Part, house_bill, match_addition }
+import ../rules/estimates
+import ../rules/hops { Lot }
+import ../rules/ranking
+import ../rules/recipe { Addition, house_id }
+import ../rules/scale { Criterion }
+import ../rules/units
+import ../store
+import ./colors { hue }
+import ./figure { Figure, Known }
+import ./radar { Radar }
+
+data Column { key id: Int, entry: Appraisal, rank: Int? = none, is_winner: Bool = false }
+
+live columns = list_columns()
+
+fn list_columns() -> List<Column> {
+  house = store.bench.house() else return []
+  var found: List<Column> = [Column { id: house_id, entry: house }]
+  for place in store.places {
+    entry = store.field[place.at]
+    found.push(Column {
+      id: entry.candidate.id,
+      entry,
+      rank: place.rank,
+      is_winner: store.winner == place.at,
+    })
+  }
+
+  found
+}
+
+table Fact | label: Str {
+  alpha    | "Alpha acid"
+  oil      | "Oil, mL/100 g"
+  price    | "Price per kg"
+  stock    | "Stock"
+}
+
+fn Fact.about(self, lot: Lot) -> Text? {
+  match self {
+    :alpha => units.percent(try lot.alpha)
+    :oil => units.plain(try lot.oil)
+    :price => units.money(try lot.price, store.recipe.currency)
+    :stock => units.kilos(try lot.stock)
+  }
+}
+
+pub view Matrix() {
+  <div class="matrix" role="region" aria-label="Candidates side by side" tabindex="0">
+    <table style.--count={@columns.size}>
+      <thead>
+        <tr>
+          <td class="corner">"Aroma in the beer. The dashed line is the house beer."</td>
+          for column in @columns { <Heading column={column}/> }
+        </tr>
+      </thead>
+      <tbody class="weighed">
+        <Row label="Score">
+          view cell(entry) { <Score entry={entry}/> }
+        </Row>
+        for criterion in Criterion.all {
+          <Row label={criterion.label}>
+            view cell(entry) { <Weighed entry={entry} criterion={criterion}/> }
+          </Row>
+        }
+      </tbody>
+      <tbody class="doses">
+        <Divider label="Doses for one batch"/>
+        for at, addition in store.recipe.additions key at {
+          <Row label={addition.label()}>
+            view cell(entry) { <Dose entry={entry} addition={addition}/> }
+          </Row>
+        }
+        <Row label="Bitterness">
+          view cell(entry) { <Bitterness entry={entry}/> }
+        </Row>
+        <Row label="Dry-hop oil">
+          view cell(entry) { <DryHopOil entry={entry}/> }
+        </Row>
+      </tbody>
+      <tbody class="facts">
+        <Divider label="As offered"/>
+        for fact in Fact.all {
+          <Row label={fact.label}>
+            view cell(entry) {
+              for part in entry.candidate.parts key part.lot.id {
+                <div><Known text={fact.about(part.lot)}/></div>
+              }
+            }
+          </Row>
+        }
+      </tbody>
+    </table>
+  </div>
+}
+
+view Row(label: Str, cell: view(Appraisal)) {
+  <tr data-row={label}>
+    <th scope="row">{label}</th>
+    for column in @columns {
+      <td
+        class="tinted"
+        class.house={column.id == house_id}
+        class.winner={column.is_winner}
+        style.--hue={hue(column.id)}
+      >
+        cell(column.entry)
+      </td>
+    }
+  </tr>
+}
+
+view Divider(label: Str) {
+  <tr class="divider"><th scope="rowgroup">{label}</th><td colspan={@columns.size}></td></tr>
+}
+
+view Heading(column: Column) {
+  is_house = column.id == house_id
+
+  <th
+    scope="col"
+    class="tinted"
+    class.house={is_house}
+    class.winner={column.is_winner}
+    style.--hue={hue(column.id)}
+  >
+    <span class="rank">
+      if column.rank is some(rank) {
+        "No. {rank}"
+      } else if is_house {
+        "House"
+      } else {
+        "Not ranked"
+      }
+    </span>
+    <span class="name">{column.entry.candidate.name}</span>
+    <Aroma bill={column.entry.bill} has_labels={is_house}/>
+  </th>
+}
+
+view Aroma(bill: Bill?, has_labels: Bool) {
+  profile = if bill is some(known) { aroma.profile(store.recipe, known) } else { none }
+
+  <Radar profile={profile} house={aroma.house_profile(store.recipe)} has_labels={has_labels}/>
+}
+
+view Score(entry: Appraisal) {
+  if entry.candidate.id == house_id {
+    <small>"The target"</small>
+  } else if ranking.obstacle(entry, store.weights) is some(obstacle) {
+    <Figure class="obstacle" text={obstacle.label()}/>
+  } else {
+    <Figure class="score" text={ranking.score(entry, store.weights)?.text() else "–"}/>
+  }
+}
+
+view Weighed(entry: Appraisal, criterion: Criterion) {
+  <Figure text={units.figure(entry.figures, criterion, store.recipe.currency)}/>
+  if entry.points(criterion) is some(points) {
+    <div class="points" aria-hidden="true"><div style.width="{F64(points)}%"></div></div>
+  }
+}
+
+view Dose(entry: Appraisal, addition: Addition) {
+  doses = match_addition(store.recipe.hop, addition, entry.candidate.parts)
+
+  <Figure text={doses.map(known => "{known.map(dose => dose.grams.with_commas()).join(" + ")} g")}/>
+}
+
+view Bitterness(entry: Appraisal) {
+  ibu = if entry.bill is some(bill) { estimates.bitterness(store.recipe, bill) } else { none }
+
+  <Figure text={ibu.map(known => "{known.to_fixed(1)} IBU")}/>
+}
+
+view DryHopOil(entry: Appraisal) {
+  oil = if entry.bill is some(bill) { estimates.dry_hop_oil(bill) } else { none }
+
+  <Figure text={oil.map(known => "{known.to_fixed(1)} mL")}/>
+}

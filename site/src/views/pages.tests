@@ -1,0 +1,28 @@
+// What the page tests share. They open the brewery of rules/fixtures.tests.
+import json
+import test_tabs { BrowserTab, css, open_tab }
+import ../rules/bench { Bench }
+import ../rules/blend { Blend, Ingredient }
+import ../rules/fixtures { bold, mild, pale }
+import ../rules/hops { Lot }
+import ../rules/ranking { Weights }
+
+pub const fifth_bold = Blend {
+  id: 3,
+  ingredients: [Ingredient { lot_id: 1, share: 20 }, Ingredient { lot_id: 2, share: 80 }],
+}
+
+// Opens the page with every weight at 10.
+pub fn open_bench(lots: [Lot] = [bold, mild], blends: [Blend] = []) -> BrowserTab {
+  tab = open_tab("/")
+  tab.store(:local, "bench", json.encode(Bench { recipe: pale, lots, blends, next_id: 10 }))
+  tab.store(:local, "weights", json.encode(Weights { values: [10, 10, 10, 10] }))
+  tab
+}
+
+pub fn column_names(tab: BrowserTab) -> List<Text> { tab.texts(css(".matrix .name")) }
+
+// A row of the comparison, from the house column on.
+pub fn row(tab: BrowserTab, label: Str) -> List<Text> {
+  tab.texts(css("tr[data-row='{label}'] td"))
+}
