@@ -33,3 +33,9 @@ h1, h2, h3 { font-family: var(--font-heading); font-variant-numeric: lining-nums
 .screen-title h2 { font-size: 1.55rem; line-height: 1.2; overflow-wrap: anywhere }
 
 .unknown { color: var(--caution); font-style: italic; font-weight: 400 }
+
+.panel { padding: 0.7rem 1rem; border: 1px solid var(--border); border-radius: var(--radius); background: var(--card) }
+.panel h3 { font-size: 1.1rem }
+
+.swatch { color: var(--foreground) }
+.swatch::before { content: ""; display: inline-block; width: 0.7em; height: 0.7em; margin-right: 0.35em; border-radius: 2px; background: var(--tint) }

@@ -2,7 +2,8 @@
 // bench, so moving one doesn't even recompute a dose.
 import storage
 import ./rules/example { example_bench }
-import ./rules/ranking { Weights }
+import ./rules/ranking { Weight, Weights }
+import ./rules/scale { Criterion }
 
 live saved_bench = storage.slot("bench", example_bench())
 live saved_weights = storage.slot("weights", Weights {})
@@ -13,3 +14,7 @@ pub live recipe = @bench.recipe
 pub live field = @bench.field()
 pub live places = ranking.places(@field, @weights)
 pub live winner = ranking.winner(@field, @weights)
+
+pub fn set_weight(criterion: Criterion, weight: Weight) {
+  @saved_weights.change(it => it = it.changed(criterion, weight))
+}

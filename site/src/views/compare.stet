@@ -2,6 +2,7 @@
 import ../rules/ranking
 import ../store
 import ./matrix { Matrix }
+import ./weights { WeightPanel }
 
 pub view Compare() {
   <div class="screen">
@@ -11,7 +12,10 @@ pub view Compare() {
         <p>"Every column is dosed to the house beer’s bitterness and dry-hop oil."</p>
       </hgroup>
     </header>
-    if not store.field.is_empty() { <Matrix/> }
+    if not store.field.is_empty() {
+      <WeightPanel/>
+      <Matrix/>
+    }
   </div>
 }
 
