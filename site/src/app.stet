@@ -2,6 +2,7 @@
 import icons { Icon }
 import ./store
 import ./views/compare { Compare }
+import ./views/figure { WorkingSheet }
 
 view Page() {
   <div class="page">
@@ -13,5 +14,6 @@ view Page() {
       </hgroup>
     </header>
     <main><Compare/></main>
+    <WorkingSheet/>
   </div>
 }

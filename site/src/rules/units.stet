@@ -1,4 +1,5 @@
 // How each kind of amount is written.
+import ./dosing { Dose }
 import ./figures { Figures }
 import ./hops { Hundredths, Thousandths }
 import ./recipe { Currency }
@@ -27,3 +28,10 @@ pub fn figure(found: Figures, criterion: Criterion, currency: Currency) -> Text?
     :supply => (try found.batches_covered).with_commas()
   }
 }
+
+pub fn doses(weighed: [Dose]) -> Text {
+  "{weighed.map(dose => dose.grams.with_commas()).join(" + ")} g"
+}
+
+pub fn ibu(amount: F64?) -> Text? { "{(try amount).to_fixed(1)} IBU" }
+pub fn milliliters(amount: F64?) -> Text? { "{(try amount).to_fixed(1)} mL" }

@@ -9,7 +9,9 @@ pub view Compare() {
     <header class="screen-title">
       <hgroup>
         <h2 id="verdict">{verdict()}</h2>
-        <p>"Every column is dosed to the house beer’s bitterness and dry-hop oil."</p>
+        <p>
+          "Every column is dosed to the house beer’s bitterness and dry-hop oil. Open any underlined figure to see its arithmetic."
+        </p>
       </hgroup>
     </header>
     if not store.field.is_empty() {

@@ -11,7 +11,7 @@ table {
   font-variant-numeric: tabular-nums;
 }
 
-th, td { height: auto; padding: 0.3rem 0.4rem; border: 0; border-top: 1px solid var(--rule); text-align: center; vertical-align: middle; white-space: normal }
+th, td { height: auto; padding: 0.2rem 0.25rem; border: 0; border-top: 1px solid var(--rule); text-align: center; vertical-align: middle; white-space: normal }
 tr > :first-child { position: sticky; left: 0; z-index: 1; width: var(--labels); padding-left: 0.85rem; background: var(--card); color: var(--foreground); font-weight: 400; text-align: left }
 .tinted { border-left: 1px solid var(--rule) }
 .house { background: color-mix(in oklab, var(--muted) 60%, var(--card)) }
@@ -27,11 +27,6 @@ thead tr > .corner { border: 0; padding-bottom: 1.4rem; color: var(--muted-foreg
 .divider > :is(th, td):nth-child(n) { background: var(--muted); color: var(--muted-foreground); font-size: 0.68rem; font-weight: 600; letter-spacing: 0.05em; text-transform: uppercase; white-space: nowrap }
 .weighed tr > :is(th, td) { font-weight: 600 }
 .doses td, .facts td { font-size: 0.82rem }
-small { color: var(--muted-foreground); font-weight: 400 }
-.score { font: 700 1.45rem / 1.25 var(--font-heading) }
-.obstacle { color: var(--caution); font-size: 0.75rem }
-.points { height: 4px; margin: 0.1rem 0.6rem 0.15rem; border-radius: 2px; background: var(--rule) }
-.points div { height: 100%; border-radius: inherit; background: var(--tint) }
 
 @media (max-width: 40rem) {
   table { --labels: 5.75rem }

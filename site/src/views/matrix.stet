@@ -2,13 +2,13 @@
 import ../rules/appraisal { Appraisal }
 import ../rules/aroma
 import ../rules/dosing { Bill, Part, house_bill, match_addition }
-import ../rules/estimates
 import ../rules/hops { Lot }
 import ../rules/ranking
 import ../rules/recipe { Addition, house_id }
 import ../rules/scale { Criterion }
 import ../rules/units
 import ../store
+import ./cells
 import ./colors { hue }
 import ./figure { Figure, Known }
 import ./radar { Radar }
@@ -60,11 +60,11 @@ pub view Matrix() {
       </thead>
       <tbody class="weighed">
         <Row label="Score">
-          view cell(entry) { <Score entry={entry}/> }
+          view cell(entry) { <cells.Score entry={entry}/> }
         </Row>
         for criterion in Criterion.all {
           <Row label={criterion.label}>
-            view cell(entry) { <Weighed entry={entry} criterion={criterion}/> }
+            view cell(entry) { <cells.Weighed entry={entry} criterion={criterion}/> }
           </Row>
         }
       </tbody>
@@ -72,14 +72,14 @@ pub view Matrix() {
         <Divider label="Doses for one batch"/>
         for at, addition in store.recipe.additions key at {
           <Row label={addition.label()}>
-            view cell(entry) { <Dose entry={entry} addition={addition}/> }
+            view cell(entry) { <cells.Dose entry={entry} addition={addition}/> }
           </Row>
         }
         <Row label="Bitterness">
-          view cell(entry) { <Bitterness entry={entry}/> }
+          view cell(entry) { <cells.Bitterness entry={entry}/> }
         </Row>
         <Row label="Dry-hop oil">
-          view cell(entry) { <DryHopOil entry={entry}/> }
+          view cell(entry) { <cells.DryHopOil entry={entry}/> }
         </Row>
       </tbody>
       <tbody class="facts">
@@ -146,39 +146,4 @@ view Aroma(bill: Bill?, has_labels: Bool) {
   profile = if bill is some(known) { aroma.profile(store.recipe, known) } else { none }
 
   <Radar profile={profile} house={aroma.house_profile(store.recipe)} has_labels={has_labels}/>
-}
-
-view Score(entry: Appraisal) {
-  if entry.candidate.id == house_id {
-    <small>"The target"</small>
-  } else if ranking.obstacle(entry, store.weights) is some(obstacle) {
-    <Figure class="obstacle" text={obstacle.label()}/>
-  } else {
-    <Figure class="score" text={ranking.score(entry, store.weights)?.text() else "–"}/>
-  }
-}
-
-view Weighed(entry: Appraisal, criterion: Criterion) {
-  <Figure text={units.figure(entry.figures, criterion, store.recipe.currency)}/>
-  if entry.points(criterion) is some(points) {
-    <div class="points" aria-hidden="true"><div style.width="{F64(points)}%"></div></div>
-  }
-}
-
-view Dose(entry: Appraisal, addition: Addition) {
-  doses = match_addition(store.recipe.hop, addition, entry.candidate.parts)
-
-  <Figure text={doses.map(known => "{known.map(dose => dose.grams.with_commas()).join(" + ")} g")}/>
-}
-
-view Bitterness(entry: Appraisal) {
-  ibu = if entry.bill is some(bill) { estimates.bitterness(store.recipe, bill) } else { none }
-
-  <Figure text={ibu.map(known => "{known.to_fixed(1)} IBU")}/>
-}
-
-view DryHopOil(entry: Appraisal) {
-  oil = if entry.bill is some(bill) { estimates.dry_hop_oil(bill) } else { none }
-
-  <Figure text={oil.map(known => "{known.to_fixed(1)} mL")}/>
 }

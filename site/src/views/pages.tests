@@ -26,3 +26,11 @@ pub fn column_names(tab: BrowserTab) -> List<Text> { tab.texts(css(".matrix .nam
 pub fn row(tab: BrowserTab, label: Str) -> List<Text> {
   tab.texts(css("tr[data-row='{label}'] td"))
 }
+
+// Opens a figure, reads its answer and then its steps, and closes it again.
+pub fn arithmetic(tab: BrowserTab, figure: Str) -> List<Text> {
+  tab.click(css(figure))
+  lines = tab.texts(css(".working .answer")) + tab.texts(css(".working .step"))
+  tab.click("Close")
+  lines
+}

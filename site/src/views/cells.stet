@@ -1,0 +1,86 @@
+// The cells of one candidate's column. Each opens its own arithmetic.
+import ../rules/appraisal { Appraisal }
+import ../rules/dosing { Bill, match_addition }
+import ../rules/estimates
+import ../rules/ranking
+import ../rules/recipe { Addition, house_id }
+import ../rules/scale { Criterion }
+import ../rules/units
+import ../store
+import ../workings/of_doses
+import ../workings/of_figures
+import ../workings/of_scores
+import ../workings/working { Working }
+import ./figure { Figure, show_working }
+
+// Opens a working that needs all of the doses, or else says which lab figures are missing.
+fn explain(entry: Appraisal, title: Str, work_out: fn(Bill) -> Working) {
+  shown = if entry.bill is some(bill) {
+    work_out(bill)
+  } else {
+    working.without_doses(title, entry.candidate.parts)
+  }
+
+  show_working(entry.candidate.name, shown)
+}
+
+pub view Score(entry: Appraisal) {
+  fn open() {
+    show_working(entry.candidate.name, of_scores.score(store.recipe, entry, store.weights))
+  }
+
+  if entry.candidate.id == house_id {
+    <small>"The target"</small>
+  } else if ranking.obstacle(entry, store.weights) is some(obstacle) {
+    <Figure class="obstacle" text={obstacle.label()} on.click={open()}/>
+  } else {
+    <Figure
+      class="score"
+      text={ranking.score(entry, store.weights)?.text() else "–"}
+      on.click={open()}
+    />
+  }
+}
+
+pub view Weighed(entry: Appraisal, criterion: Criterion) {
+  <Figure
+    text={units.figure(entry.figures, criterion, store.recipe.currency)}
+    on.click={explain(
+      entry,
+      criterion.label,
+      bill => of_figures.figure(store.recipe, bill, criterion),
+    )}
+  />
+  if entry.points(criterion) is some(points) {
+    <div class="points" role="img" aria-label="{points} points">
+      <div style.width="{F64(points)}%"></div>
+    </div>
+  }
+}
+
+pub view Dose(entry: Appraisal, addition: Addition) {
+  parts = entry.candidate.parts
+
+  <Figure
+    text={match_addition(store.recipe.hop, addition, parts).map(doses => units.doses(doses))}
+    on.click={show_working(entry.candidate.name, of_doses.dose(store.recipe, addition, parts))}
+  />
+}
+
+pub view Bitterness(entry: Appraisal) {
+  ibu = if entry.bill is some(bill) { estimates.bitterness(store.recipe, bill) } else { none }
+
+  <Figure
+    text={units.ibu(ibu)}
+    on.click={explain(entry, "Bitterness", bill => of_doses.bitterness(store.recipe, bill))}
+  />
+}
+
+pub view DryHopOil(entry: Appraisal) {
+  oil = if entry.bill is some(bill) { estimates.dry_hop_oil(bill) } else { none }
+
+  <Figure
+    text={units.milliliters(oil)}
+    on.click={explain(entry, "Dry-hop oil", bill => of_doses.dry_hop_oil(bill))}
+  />
+}
