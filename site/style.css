@@ -26,6 +26,14 @@ h1, h2, h3 { font-family: var(--font-heading); font-variant-numeric: lining-nums
 .masthead > svg { width: 2rem; height: 2rem; color: #b7d97a }
 .masthead h1 { font-size: 1.2rem; line-height: 1.2 }
 .masthead p { margin: 0; color: #c5d1b4; font-size: 0.8rem }
+.masthead hgroup { flex: 1 1 0; min-width: 0; overflow-wrap: anywhere }
+.masthead [role=tablist] { margin: 0 1rem; border: 0; box-shadow: none }
+[role=tabpanel] { margin: 0; padding: 0 }
+
+@media (max-width: 56rem) {
+  .masthead { column-gap: 0.4rem }
+  .masthead [role=tablist] { order: 1; width: 100%; margin: 0 }
+}
 
 .screen { display: grid; grid-template-columns: minmax(0, 1fr); gap: 0.9rem }
 .screen-title { display: flex; flex-wrap: wrap; align-items: center; gap: 0.5rem }
@@ -39,3 +47,10 @@ h1, h2, h3 { font-family: var(--font-heading); font-variant-numeric: lining-nums
 
 .swatch { color: var(--foreground) }
 .swatch::before { content: ""; display: inline-block; width: 0.7em; height: 0.7em; margin-right: 0.35em; border-radius: 2px; background: var(--tint) }
+
+.pair { display: grid; grid-template-columns: repeat(auto-fit, minmax(min(100%, 28rem), 1fr)); gap: 0.9rem }
+.fields { display: grid; grid-template-columns: repeat(auto-fit, minmax(min(45%, 10.5rem), 1fr)); align-items: start; gap: 0.75rem }
+.fields.tight { grid-template-columns: repeat(auto-fit, minmax(6rem, 1fr)) }
+.fields :is(input, select) { width: 100%; min-width: 0 }
+.ratings { --radar-size: 8.5rem; display: flex; flex-wrap: wrap; align-items: center; gap: 1rem }
+.ratings > .fields { flex: 1 1 16rem; grid-template-columns: repeat(3, minmax(0, 1fr)) }

@@ -1,19 +1,68 @@
 // A bench on which a brewer compares replacements for a hop that has run short.
 import icons { Icon }
+import widgets/tabs
+import widgets/tooltips
 import ./store
 import ./views/compare { Compare }
 import ./views/figure { WorkingSheet }
+import ./views/recipe_form { RecipeForm }
+
+table Screen | label: Str {
+  compare    | "Compare"
+  recipe     | "Recipe"
+}
+
+var screen = Screen.compare
 
 view Page() {
   <div class="page">
-    <header class="masthead">
-      <Icon name={icons.hop}/>
-      <hgroup>
-        <h1>"Hop Substitution Bench"</h1>
-        <p>"Replacing {store.recipe.hop.name} in {store.recipe.name}"</p>
-      </hgroup>
-    </header>
-    <main><Compare/></main>
+    <Masthead/>
+    <main>
+      <tabs.Panel id="screens">
+        match @screen {
+          :compare => <Compare/>
+          :recipe => <RecipeForm/>
+        }
+      </tabs.Panel>
+    </main>
     <WorkingSheet/>
+    <tooltips.Tooltips/>
   </div>
+}
+
+view Masthead() {
+  <header class="masthead dark">
+    <Icon name={icons.hop}/>
+    <hgroup>
+      <h1>"Hop Substitution Bench"</h1>
+      <p>"Replacing {store.recipe.hop.name} in {store.recipe.name}"</p>
+    </hgroup>
+    <tabs.Tabs
+      id="screens"
+      aria-label="Screens"
+      items={Screen.all}
+      selected={@screen}
+      on.select={@screen = value}
+    >
+      view label(item) { {item.label} }
+    </tabs.Tabs>
+    <button
+      class="ghost icon"
+      aria-label="Undo"
+      data-tip="Undo"
+      disabled={not store.can_undo}
+      on.click={store.undo_change()}
+    >
+      <Icon name={icons.undo_2}/>
+    </button>
+    <button
+      class="ghost icon"
+      aria-label="Redo"
+      data-tip="Redo"
+      disabled={not store.can_redo}
+      on.click={store.redo_change()}
+    >
+      <Icon name={icons.redo_2}/>
+    </button>
+  </header>
 }

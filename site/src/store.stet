@@ -1,11 +1,15 @@
 // What's saved in the browser, and all that follows from it. The weights are kept apart from the
 // bench, so moving one doesn't even recompute a dose.
 import storage
+import extra/undo
+import ./rules/bench { Bench }
 import ./rules/example { example_bench }
 import ./rules/ranking { Weight, Weights }
 import ./rules/scale { Criterion }
 
-live saved_bench = storage.slot("bench", example_bench())
+var history = undo.History<Bench>.new(max_steps: 100)
+
+live saved_bench = storage.slot("bench", example_bench(), on.outside_change: @history.clear())
 live saved_weights = storage.slot("weights", Weights {})
 
 pub live bench = @saved_bench.value
@@ -14,7 +18,30 @@ pub live recipe = @bench.recipe
 pub live field = @bench.field()
 pub live places = ranking.places(@field, @weights)
 pub live winner = ranking.winner(@field, @weights)
+pub live can_undo = @history.can_undo()
+pub live can_redo = @history.can_redo()
 
 pub fn set_weight(criterion: Criterion, weight: Weight) {
   @saved_weights.change(it => it = it.changed(criterion, weight))
+}
+
+// Every change to the bench comes through here, and is one step for Undo.
+pub fn change(make_change: pure fn(edit Bench)) {
+  before = @saved_bench.change(it => {
+    was = copy it
+    make_change(edit it)
+    was
+  })
+
+  if before != @saved_bench.value { @history.record(before) }
+}
+
+pub fn undo_change() {
+  var restored = copy @bench
+  if @history.undo(edit restored) { @saved_bench.set(restored) }
+}
+
+pub fn redo_change() {
+  var restored = copy @bench
+  if @history.redo(edit restored) { @saved_bench.set(restored) }
 }

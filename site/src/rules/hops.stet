@@ -4,6 +4,8 @@ pub type Tenths = Decimal(1)
 pub type Hundredths = Decimal(2)
 pub type Thousandths = Decimal(3)
 
+pub type Name = Text where not it.is_blank(), "Give it a name."
+
 // These ranges are wider than any real hop's. They catch a slipped decimal point, and a zero that
 // was meant as "not tested".
 pub type Alpha = Hundredths where 0.5 <= it <= 40, "Alpha acid is from 0.5 to 40%."
@@ -24,7 +26,7 @@ pub table Note | label: Str {
 // `ratings` has the brewer's own rating for each Note, in that order.
 pub data Lot {
   key id: Int,
-  name: Text,
+  name: Name,
   alpha: Alpha? = none,
   oil: Oil? = none,
   stock: Stock? = none,

@@ -1,5 +1,5 @@
 // The house beer, which every replacement is measured against.
-import ./hops { Alpha, Hundredths, Lot, Oil, Price, Rating, Stock, Thousandths }
+import ./hops { Alpha, Hundredths, Lot, Name, Oil, Price, Rating, Stock, Thousandths }
 
 pub type Volume = Int where 1 <= it <= 200_000, "A batch is from 1 to 200,000 liters."
 pub type Gravity = Thousandths where 1 <= it <= 1.2, "Gravity is from 1.000 to 1.200."
@@ -29,7 +29,7 @@ pub fn Addition.label(self) -> Text {
 
 // The hop that's running short. It sets every target, so none of its figures can be missing.
 pub data HouseHop {
-  name: Text,
+  name: Name,
   alpha: Alpha,
   oil: Oil,
   stock: Stock,
@@ -57,7 +57,7 @@ pub fn HouseHop.lot(self) -> Lot {
 // `liters` is what a batch would package if its hops soaked up nothing, and `other_costs` is what
 // a batch costs without them. `batches_needed` is how long the shortage is expected to last.
 pub data Recipe {
-  name: Text,
+  name: Name,
   liters: Volume,
   gravity: Gravity,
   other_costs: BatchCost,

@@ -1,0 +1,2 @@
+select { width: 9rem }
+input { display: inline-block; width: 7rem; text-align: right }
