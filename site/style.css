@@ -54,3 +54,6 @@ h1, h2, h3 { font-family: var(--font-heading); font-variant-numeric: lining-nums
 .fields :is(input, select) { width: 100%; min-width: 0 }
 .ratings { --radar-size: 8.5rem; display: flex; flex-wrap: wrap; align-items: center; gap: 1rem }
 .ratings > .fields { flex: 1 1 16rem; grid-template-columns: repeat(3, minmax(0, 1fr)) }
+
+.lots { max-height: 70vh }
+footer > .apart { margin-inline-end: auto }

@@ -1,14 +1,18 @@
 // A bench on which a brewer compares replacements for a hop that has run short.
 import icons { Icon }
 import widgets/tabs
+import widgets/toasts
 import widgets/tooltips
 import ./store
 import ./views/compare { Compare }
 import ./views/figure { WorkingSheet }
+import ./views/lot_form { LotDialog }
+import ./views/lots { Lots }
 import ./views/recipe_form { RecipeForm }
 
 table Screen | label: Str {
   compare    | "Compare"
+  lots       | "Lots"
   recipe     | "Recipe"
 }
 
@@ -21,11 +25,14 @@ view Page() {
       <tabs.Panel id="screens">
         match @screen {
           :compare => <Compare/>
+          :lots => <Lots/>
           :recipe => <RecipeForm/>
         }
       </tabs.Panel>
     </main>
     <WorkingSheet/>
+    <LotDialog/>
+    <toasts.ToastList/>
     <tooltips.Tooltips/>
   </div>
 }

@@ -1,5 +1,6 @@
 // All that the brewer has entered, apart from her weights.
 import json { Json }
+import unicode
 import ./appraisal { Appraisal, Candidate }
 import ./blend { Blend, Ingredient, name_of }
 import ./dosing { Part }
@@ -42,4 +43,34 @@ pub fn Bench.field(self) -> List<Appraisal> {
 // The house hop, appraised as if it were a candidate.
 pub fn Bench.house(self) -> Appraisal? {
   Appraisal(@recipe, try Scale.of(@recipe), Candidate.of(@recipe.hop.lot()))
+}
+
+// Names are compared as people read them, so "Foxfire " is "foxfire".
+pub fn Bench.lot_named(self, name: Str) -> Lot? {
+  wanted = unicode.name_key(name)
+  @lots.first_where(lot => unicode.name_key(lot.name) == wanted)
+}
+
+// The id of a lot or a blend that isn't on the bench yet.
+pub const unsaved_id = -1
+
+fn Bench.new_id(edit self) -> Int {
+  @next_id += 1
+  @next_id - 1
+}
+
+// Replaces the lot that has this id, or else adds it under a new one.
+pub fn Bench.save_lot(edit self, take lot: Lot) {
+  if @lots.find_where(other => other.id == lot.id) is some(at) {
+    @lots[at] = lot
+  } else {
+    lot.id = @new_id()
+    @lots.push(lot)
+  }
+}
+
+// Removes a lot or a blend. A blend goes with any of its lots.
+pub fn Bench.remove(edit self, id: Int) {
+  @lots.retain(lot => lot.id != id)
+  @blends.retain(mix => mix.id != id and not mix.has_lot(id))
 }

@@ -12,3 +12,5 @@ pub data Blend { key id: Int, ingredients: List<Ingredient> }
 pub fn name_of(parts: [Part]) -> Text {
   parts.map(part => "{part.lot.name} {part.share}").join(" + ")
 }
+
+pub fn Blend.has_lot(self, id: Int) -> Bool { @ingredients.any(it => it.lot_id == id) }

@@ -23,6 +23,14 @@ pub table Note | label: Str {
   pine         | "Pine"
 }
 
+// The figures that come with an offer.
+pub table Fact | label: Str {
+  alpha        | "Alpha acid"
+  oil          | "Oil, mL/100 g"
+  stock        | "Stock"
+  price        | "Price per kg"
+}
+
 // `ratings` has the brewer's own rating for each Note, in that order.
 pub data Lot {
   key id: Int,

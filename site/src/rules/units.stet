@@ -1,7 +1,7 @@
 // How each kind of amount is written.
 import ./dosing { Dose }
 import ./figures { Figures }
-import ./hops { Hundredths, Thousandths }
+import ./hops { Fact, Hundredths, Lot, Thousandths }
 import ./recipe { Currency }
 import ./scale { Criterion }
 
@@ -35,3 +35,12 @@ pub fn doses(weighed: [Dose]) -> Text {
 
 pub fn ibu(amount: F64?) -> Text? { "{(try amount).to_fixed(1)} IBU" }
 pub fn milliliters(amount: F64?) -> Text? { "{(try amount).to_fixed(1)} mL" }
+
+pub fn fact(lot: Lot, wanted: Fact, currency: Currency) -> Text? {
+  match wanted {
+    :alpha => percent(try lot.alpha)
+    :oil => plain(try lot.oil)
+    :stock => kilos(try lot.stock)
+    :price => money(try lot.price, currency)
+  }
+}

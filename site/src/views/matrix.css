@@ -22,6 +22,7 @@ thead th :global(.radar) { position: absolute; inset: auto 0 0.3rem }
 thead tr > .corner { border: 0; padding-bottom: 1.4rem; color: var(--muted-foreground); font-size: 0.75rem; vertical-align: bottom }
 .rank { display: block; color: var(--muted-foreground); font-size: 0.68rem; font-weight: 600; letter-spacing: 0.06em; text-transform: uppercase }
 .winner .rank { color: var(--foreground) }
+.pencil { position: absolute; top: 0.1rem; right: 0.1rem; color: var(--muted-foreground); scale: 0.85 }
 .name { display: block; font: 700 0.98rem / 1.2 var(--font-heading); overflow-wrap: anywhere }
 
 .divider > :is(th, td):nth-child(n) { background: var(--muted); color: var(--muted-foreground); font-size: 0.68rem; font-weight: 600; letter-spacing: 0.05em; text-transform: uppercase; white-space: nowrap }

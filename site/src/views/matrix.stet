@@ -1,8 +1,9 @@
 // The house beer and every candidate, side by side, with the best first.
-import ../rules/appraisal { Appraisal }
+import icons { Icon }
+import ../rules/appraisal { Appraisal, Candidate }
 import ../rules/aroma
 import ../rules/dosing { Bill, Part, house_bill, match_addition }
-import ../rules/hops { Lot }
+import ../rules/hops { Fact }
 import ../rules/ranking
 import ../rules/recipe { Addition, house_id }
 import ../rules/scale { Criterion }
@@ -11,6 +12,7 @@ import ../store
 import ./cells
 import ./colors { hue }
 import ./figure { Figure, Known }
+import ./lot_form { open_lot }
 import ./radar { Radar }
 
 data Column { key id: Int, entry: Appraisal, rank: Int? = none, is_winner: Bool = false }
@@ -31,22 +33,6 @@ fn list_columns() -> List<Column> {
   }
 
   found
-}
-
-table Fact | label: Str {
-  alpha    | "Alpha acid"
-  oil      | "Oil, mL/100 g"
-  price    | "Price per kg"
-  stock    | "Stock"
-}
-
-fn Fact.about(self, lot: Lot) -> Text? {
-  match self {
-    :alpha => units.percent(try lot.alpha)
-    :oil => units.plain(try lot.oil)
-    :price => units.money(try lot.price, store.recipe.currency)
-    :stock => units.kilos(try lot.stock)
-  }
 }
 
 pub view Matrix() {
@@ -88,7 +74,7 @@ pub view Matrix() {
           <Row label={fact.label}>
             view cell(entry) {
               for part in entry.candidate.parts key part.lot.id {
-                <div><Known text={fact.about(part.lot)}/></div>
+                <div><Known text={units.fact(part.lot, fact, store.recipe.currency)}/></div>
               }
             }
           </Row>
@@ -138,6 +124,9 @@ view Heading(column: Column) {
       }
     </span>
     <span class="name">{column.entry.candidate.name}</span>
+    if not is_house and not column.entry.candidate.is_blend() {
+      <EditButton candidate={column.entry.candidate}/>
+    }
     <Aroma bill={column.entry.bill} has_labels={is_house}/>
   </th>
 }
@@ -146,4 +135,15 @@ view Aroma(bill: Bill?, has_labels: Bool) {
   profile = if bill is some(known) { aroma.profile(store.recipe, known) } else { none }
 
   <Radar profile={profile} house={aroma.house_profile(store.recipe)} has_labels={has_labels}/>
+}
+
+view EditButton(candidate: Candidate) {
+  <button
+    class="ghost icon small pencil"
+    aria-label="Edit {candidate.name}"
+    data-tip="Edit"
+    on.click={open_lot(candidate.parts[0].lot)}
+  >
+    <Icon name={icons.pencil}/>
+  </button>
 }

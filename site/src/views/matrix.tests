@@ -1,5 +1,6 @@
 import test_tabs { css, open_tab }
 import ../rules/fixtures { bold, mild }
+import ../rules/hops { Lot }
 import ./pages { column_names, fifth_bold, open_bench, row }
 
 with test_tabs

@@ -1,0 +1,42 @@
+// The lots on offer.
+import icons { Icon }
+import ../store
+import ./colors { hue }
+import ./lot_form { open_lot, open_new_lot }
+import ./lot_table { LotTable }
+
+fn remove_all() {
+  store.change(it => {
+    it.lots.clear()
+    it.blends.clear()
+  })
+}
+
+pub view Lots() {
+  <div class="screen">
+    <header class="screen-title">
+      <hgroup>
+        <h2>"{store.bench.lots.size.with_noun("lot")} on offer"</h2>
+        <p>"Open a lot to correct it, to fill in a lab figure or to remove it."</p>
+      </hgroup>
+      <button class="ghost" disabled={store.bench.lots.is_empty()} on.click={remove_all()}>
+        "Remove all"
+      </button>
+      <button on.click={open_new_lot()}><Icon name={icons.plus}/>"Add a lot"</button>
+    </header>
+    <div class="panel">
+      <LotTable lots={store.bench.lots} label="Lots on offer">
+        view title(lot) {
+          <button
+            class="link tinted"
+            style.--hue={hue(lot.id)}
+            aria-label="Edit {lot.name}"
+            on.click={open_lot(lot)}
+          >
+            <span class="swatch">{lot.name}</span><Icon name={icons.pencil}/>
+          </button>
+        }
+      </LotTable>
+    </div>
+  </div>
+}

@@ -1,0 +1,69 @@
+import test_tabs { css }
+import ../rules/fixtures { bold, mild }
+import ../rules/hops { Lot }
+import ./pages { column_names, fifth_bold, open_bench, row }
+
+with test_tabs
+
+test "the table has every figure, and marks those that are missing" {
+  tab = open_bench([Lot { ..bold, oil: none, stock: 25, ratings: [4, 5, 2, none, 0, 1] }])
+  tab.click("Lots")
+  expect tab.texts(css(".lots tbody td"))
+    == ["Bold", "20%", "unknown", "25 kg", "$30.00", "4.0", "5.0", "2.0", "unknown", "0.0", "1.0"]
+}
+
+test "filling in a lab figure from its column lets a lot win, and blanking it takes that away" {
+  tab = open_bench([bold, Lot { ..mild, oil: none }])
+  for (oil, best) in [("1", "Mild"), ("", "Bold")] {
+    tab.click("Edit Mild")
+    tab.type("Oil, mL/100 g", oil)
+    tab.click("Save lot")
+    expect tab.is_visible("{best} is the best fit")
+  }
+}
+
+test "a half-filled new lot is saved with its gaps unknown" {
+  tab = open_bench([bold])
+  tab.click("Lots")
+  tab.click("Add a lot")
+  expect tab.is_disabled("Save lot")
+  tab.type("Name", " BOLD")
+  expect tab.is_visible("Another lot has that name.") and tab.is_disabled("Save lot")
+  tab.type("Name", "Fresh")
+  tab.type("Alpha acid, %", "8")
+  tab.click("Save lot")
+  tab.click("Compare")
+  expect column_names(tab) == ["Old", "Bold", "Fresh"]
+  expect row(tab, "Boil 60 min")[2] == "1,250 g" and row(tab, "Dry hop")[2] == "unknown"
+}
+
+test "a figure that's out of range isn't saved, and Cancel forgets the draft" {
+  tab = open_bench([bold])
+  tab.click("Edit Bold")
+  tab.type("Price per kg", "99")
+  tab.type("Alpha acid, %", "0")
+  tab.click("Save lot")
+  tab.click("Cancel")
+  expect tab.is_disabled("Undo")
+  tab.click("Edit Bold")
+  expect tab.value("Price per kg") == "30.00"
+}
+
+test "a lot takes its blends with it, and Undo brings them back" {
+  tab = open_bench(blends: [fifth_bold])
+  tab.click("Edit Mild")
+  tab.click("Remove")
+  expect tab.is_visible("Removed Mild and 1 blend that used it.")
+  expect column_names(tab) == ["Old", "Bold"]
+  tab.click("Undo")
+  expect column_names(tab).size == 4
+}
+
+test "an empty bench says how to begin" {
+  tab = open_bench()
+  tab.click("Lots")
+  tab.click("Remove all")
+  expect tab.is_visible("0 lots on offer")
+  tab.click("Compare")
+  expect tab.is_visible("Paste the lots on offer to begin")
+}
