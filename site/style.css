@@ -12,7 +12,7 @@
   --old-stock: light-dark(#7d7765, #a8a28e);
 }
 
-body { background: var(--paper) }
+html, body { background: var(--paper) }
 h1, h2, h3 { font-family: var(--font-heading); font-variant-numeric: lining-nums }
 
 /* An element that stands for a candidate sets --hue, and what's in it uses --tint. */
@@ -42,8 +42,9 @@ h1, h2, h3 { font-family: var(--font-heading); font-variant-numeric: lining-nums
 
 .unknown { color: var(--caution); font-style: italic; font-weight: 400 }
 
-.panel { padding: 0.7rem 1rem; border: 1px solid var(--border); border-radius: var(--radius); background: var(--card) }
-.panel h3 { font-size: 1.1rem }
+.panel { --background: var(--card); padding: 0.7rem 1rem; border: 1px solid var(--border); border-radius: var(--radius); background: var(--card) }
+.panel.stack { --gap: 0.7rem }
+.panel h3 { margin: 0; font-size: 1.1rem }
 
 .swatch { color: var(--foreground) }
 .swatch::before { content: ""; display: inline-block; width: 0.7em; height: 0.7em; margin-right: 0.35em; border-radius: 2px; background: var(--tint) }
@@ -56,4 +57,5 @@ h1, h2, h3 { font-family: var(--font-heading); font-variant-numeric: lining-nums
 .ratings > .fields { flex: 1 1 16rem; grid-template-columns: repeat(3, minmax(0, 1fr)) }
 
 .lots { max-height: 70vh }
+.screen-title > button:not(.primary, .ghost) { border: 1px solid var(--border); background: var(--card) }
 footer > .apart { margin-inline-end: auto }

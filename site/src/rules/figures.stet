@@ -3,7 +3,7 @@
 import ./aroma
 import ./dosing { Bill }
 import ./estimates
-import ./hops { Hundredths, Lot, Thousandths }
+import ./hops { Hundredths, Lot, Thousandths, in_grams }
 import ./recipe { Recipe }
 
 pub data Figures {
@@ -53,7 +53,7 @@ pub fn cost_per_liter(recipe: Recipe, bill: Bill) -> Thousandths? {
 // Whether every lot in a bill is known to have the stock for this many batches.
 pub spec fn has_stock_for(bill: Bill, batches: Int) -> Bool {
   every dose in bill.doses {
-    dose.lot.stock is some(stock) and batches * bill.grams_of(dose.lot) <= stock.units
+    dose.lot.stock is some(stock) and batches * bill.grams_of(dose.lot) <= in_grams(stock)
   }
 }
 
@@ -71,5 +71,5 @@ pub fn batches_covered(bill: Bill) -> Int? {
 pub fn batches_from(bill: Bill, lot: Lot) -> Int? {
   grams = bill.grams_of(lot)
   if grams <= 0 { return none }
-  (try lot.stock).units / grams
+  in_grams(try lot.stock) / grams
 }

@@ -10,7 +10,7 @@ pub type Name = Text where not it.is_blank(), "Give it a name."
 // was meant as "not tested".
 pub type Alpha = Hundredths where 0.5 <= it <= 40, "Alpha acid is from 0.5 to 40%."
 pub type Oil = Hundredths where 0.1 <= it <= 10, "Oil is from 0.1 to 10 mL per 100 g."
-pub type Stock = Thousandths where 0 <= it <= 1_000_000, "Stock is from 0 to 1,000,000 kg."
+pub type Stock = Hundredths where 0 <= it <= 1_000_000, "Stock is from 0 to 1,000,000 kg."
 pub type Price = Hundredths where 0 <= it <= 100_000, "A price is from 0 to 100,000 per kg."
 pub type Rating = Tenths where 0 <= it <= 5, "A rating is from 0 to 5."
 
@@ -45,3 +45,5 @@ pub data Lot {
 pub fn Lot.rating(self, note: Note) -> Rating? { @ratings[Int(note)] }
 
 pub fn Lot.has_lab_figures(self) -> Bool { @alpha is not none and @oil is not none }
+
+pub fn in_grams(stock: Stock) -> Int { stock.units * 10 }

@@ -28,10 +28,10 @@ test "candidates that tie share a rank, and neither is the winner" {
   expect winner([], even) is none
 }
 
-test "a lot that's a gram short of one batch isn't ranked" {
+test "a lot that's ten grams short of one batch isn't ranked" {
   only_aroma = Weights { values: [10, 0, 0, 0] }
   expect ranks([Lot { ..mild, stock: 14 }, bold], only_aroma) == [(0, 1), (1, 2)]
-  expect ranks([Lot { ..mild, stock: 13.999 }, bold], only_aroma) == [(1, 1), (0, none)]
+  expect ranks([Lot { ..mild, stock: 13.99 }, bold], only_aroma) == [(1, 1), (0, none)]
 }
 
 test "a lot with a missing lab figure doesn't win even when it's alone" {

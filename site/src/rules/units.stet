@@ -10,7 +10,7 @@ pub const unknown = "unknown"
 pub fn plain<D: Decimal>(amount: D) -> Text { amount.text().without_trailing_zeros().with_commas() }
 
 pub fn grams(amount: Int) -> Text { "{amount.with_commas()} g" }
-pub fn kilos(amount: Thousandths) -> Text { "{plain(amount)} kg" }
+pub fn kilos<D: Decimal>(amount: D) -> Text { "{plain(amount)} kg" }
 pub fn grams_as_kilos(amount: Int) -> Text { kilos(Thousandths.units(amount)) }
 pub fn liters(amount: Hundredths) -> Text { "{amount.text().with_commas()} L" }
 pub fn percent(amount: Hundredths) -> Text { "{plain(amount)}%" }

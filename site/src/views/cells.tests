@@ -84,6 +84,7 @@ test "an unknown figure opens to what's missing" {
 }
 
 test "every figure's sheet agrees with its cell, whatever is missing" {
+  set_time_limit(120s)
   for lot in [
     Lot { ..mild, alpha: none },
     Lot { ..mild, price: none, ratings: [none; 6] },

@@ -1,7 +1,7 @@
 // A sortable table of lots.
 import fields
 import extra/data_table
-import ../rules/hops { Fact, Hundredths, Lot, Note, Thousandths }
+import ../rules/hops { Fact, Hundredths, Lot, Note }
 import ../rules/units
 import ../store
 import ./figure { Known }
@@ -12,7 +12,7 @@ data Line {
   name: Text,
   alpha: Hundredths?,
   oil: Hundredths?,
-  stock: Thousandths?,
+  stock: Hundredths?,
   price: Hundredths?,
 }
 
@@ -22,9 +22,12 @@ live columns = list_columns()
 
 fn list_columns() -> List<data_table.Column> {
   var all: List<data_table.Column> = [data_table.column("name", "Lot")]
-  for fact in Fact.all { all.push(data_table.column(fact.name, fact.label)) }
+  for fact in Fact.all {
+    all.push(data_table.column(fact.name, fact.label, width: 112))
+  }
+
   for note in Note.all {
-    all.push(data_table.column(note.name, note.label, numeric: true, has_data: false))
+    all.push(data_table.column(note.name, note.label, width: 82, numeric: true, has_data: false))
   }
 
   all

@@ -33,7 +33,7 @@ pub view Lots() {
             aria-label="Edit {lot.name}"
             on.click={open_lot(lot)}
           >
-            <span class="swatch">{lot.name}</span><Icon name={icons.pencil}/>
+            <span class="swatch">{lot.name}</span>
           </button>
         }
       </LotTable>

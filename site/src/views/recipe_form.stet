@@ -17,10 +17,12 @@ pub view RecipeForm() {
       </hgroup>
     </header>
     <div class="pair">
-      <Beer beer={store.recipe}/>
-      <Hop hop={store.recipe.hop}/>
+      <div class="screen">
+        <Beer beer={store.recipe}/>
+        <Hop hop={store.recipe.hop}/>
+      </div>
+      <Additions/>
     </div>
-    <Additions/>
   </div>
 }
 

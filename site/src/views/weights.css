@@ -17,8 +17,8 @@ select { width: 11rem; min-height: 1.9rem; height: 1.9rem; padding-block: 0; fon
 input { position: absolute; inset: 0; width: 100%; height: 100%; min-height: 0; margin: 0; appearance: none; background: none; cursor: pointer }
 input::-webkit-slider-runnable-track { height: 18px; background: none }
 input::-moz-range-track { background: none }
-input::-webkit-slider-thumb { appearance: none; box-sizing: border-box; width: 18px; height: 18px; margin: 0; border: 2px solid var(--foreground); border-radius: 50%; background: var(--card) }
-input::-moz-range-thumb { box-sizing: border-box; width: 18px; height: 18px; border: 2px solid var(--foreground); border-radius: 50%; background: var(--card) }
+input::-webkit-slider-thumb { appearance: none; box-sizing: border-box; width: 18px; height: 18px; margin: 0; border: 2px solid var(--foreground); border-radius: 50%; background: var(--card); box-shadow: none }
+input::-moz-range-thumb { box-sizing: border-box; width: 18px; height: 18px; border: 2px solid var(--foreground); border-radius: 50%; background: var(--card); box-shadow: none }
 
 @media (max-width: 56rem) {
   .sliders { grid-template-columns: repeat(2, minmax(0, 1fr)); column-gap: 1rem }
