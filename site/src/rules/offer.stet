@@ -1,0 +1,103 @@
+// Reads a pasted list of lots. A row that can't be read is reported and left out, and never
+// guessed at.
+import csv
+import unicode
+import ./bench { Bench, unsaved_id }
+import ./hops { Fact, Lot, Note }
+import ./offer_cells { BadCell, Column, column_headed, fill }
+
+// A lot that's already on the bench has its id here, and keeps any figure that has no column.
+pub data Offer { lots: List<Lot> = [], problems: List<Text> = [] }
+
+// What each cell of a row holds. Those that are none are ignored.
+type Layout = List<Column?>
+
+pub fn read_offer(text: Str, bench: Bench) -> Offer {
+  separator = if text.has('\t') { '\t' } else { csv.guess_separator(text) }
+  repaired =
+    csv.repair(text, separator, csv.Leniency { quotes: :allow_bare, trim_around_quotes: true })
+  var rows = csv.reader(repaired, separator), offer = Offer {}
+  var headings: Layout? = none
+  loop {
+    has_row = rows.next() catch e {
+      offer.problems.push("Reading stopped at line {e.line}. Check its quotation marks.")
+      break
+    }
+
+    if not has_row { break }
+    cells = rows.row.map(cell => Text(unicode.trim(cell)))
+    if cells.all(cell => cell.is_empty()) { continue }
+    if cells.count(cell => column_headed(cell) is not none) >= 2 {
+      headings = offer.read_headings(cells)
+    } else {
+      offer.add_row(cells, (copy headings) else usual_layout(cells.size), bench) catch e {
+        offer.problems.push("Line {rows.line} is left out: {e.reason}.")
+      }
+    }
+  }
+
+  offer
+}
+
+// Without headings, the cells are in the order of the page's own table.
+fn usual_layout(cell_count: Size) -> Layout {
+  var layout: Layout = [Column.name]
+  for fact in Fact.all { layout.push(Column.fact(fact)) }
+  for note in Note.all { layout.push(Column.rating(note)) }
+  layout[..min(cell_count, layout.size)]
+}
+
+fn Offer.read_headings(edit self, cells: [Text]) -> Layout {
+  has_names = cells.any(heading => column_headed(heading) == Column.name)
+  var layout: Layout = []
+  for at, heading in cells {
+    var column = column_headed(heading)
+    if at == 0 and column is none and not has_names { column = Column.name }
+    if column != Column.name and layout.has(column) { column = none }
+    if column is none and not heading.is_empty() {
+      @problems.push("Column {at + 1}, “{heading}”, is ignored.")
+    }
+
+    layout.push(column)
+  }
+
+  layout
+}
+
+fn Offer.add_row(edit self, cells: [Text], layout: Layout, bench: Bench) {
+  if cells[min(layout.size, cells.size)..].any(cell => not cell.is_empty()) {
+    fail BadCell { reason: "it has more cells than there are columns" }
+  }
+
+  name = name_in(cells, layout)
+  if name.is_blank() {
+    fail BadCell { reason: "it has no name, which goes first or under the heading “Lot”" }
+  }
+
+  if layout.size == 1 {
+    fail BadCell { reason: "put tabs, commas or semicolons between its cells" }
+  }
+
+  if @lots.any(lot => unicode.name_key(lot.name) == unicode.name_key(name)) {
+    fail BadCell { reason: "{name} is listed twice, and each lot needs its own name" }
+  }
+
+  var lot = bench.lot_named(name) else Lot { id: unsaved_id, name }
+  for at, column in layout {
+    fill(edit lot, column else continue, cells.get(at) else "", bench.recipe.currency)
+  }
+
+  @lots.push(lot)
+}
+
+// A list may have both a variety and a lot number, which make one name.
+fn name_in(cells: [Text], layout: Layout) -> Text {
+  var words = List<Text>()
+  for at, column in layout {
+    if column == Column.name and cells.get(at) is some(cell) and not cell.is_empty() {
+      words.push(cell)
+    }
+  }
+
+  words.join(" ")
+}

@@ -1,0 +1,60 @@
+import ./fixtures { bold, pale }
+
+const stocked = Bench { recipe: pale, lots: [bold], blends: [], next_id: 2 }
+const wren = Lot { id: unsaved_id, name: "Wren", alpha: 12.4, oil: 1.8, stock: 1200.5, price: 31 }
+
+fn offer_in(text: Str) -> Offer { read_offer(text, stocked) }
+
+test "tabs, commas and semicolons are read, with or without headings and units" {
+  for text in [
+    "Wren\t12.4\t1.8\t1,200.5\t31",
+    "\nWren, 12.4%, 1.8 mL/100g, 1200.5 kg, $31/kg\r\n,,\n",
+    "Product;Alpha;Oil;Qty;Price\nWren;12,4;1,8;1200,5;31",
+    "Price ($/kg)\tVariety\tTotal oil\tAA %\tStock (kg)\n31\tWren\t1.8\t12.4\t1200.509",
+  ] {
+    expect offer_in(text) == Offer { lots: [wren] }
+  }
+}
+
+test "a figure that's blank or pending is unknown, and the rest stay in their columns" {
+  expect offer_in("Wren\t12.4\t{each("", "?", "N/A", "pending")}\t1200.5\t31").lots
+    == [Lot { ..wren, oil: none }]
+}
+
+test "a row with a doubtful cell is left out, and the others are kept" {
+  cell = each("0", "41", "11-13", "-5", "1%2", "1,2.4", "NaN", "1e999", "high")
+  offer = offer_in("Odd\t{cell}\nWren\t12.4\t1.8\t1200.5\t31")
+  expect offer.lots == [wren]
+  expect offer.problems == ["Line 1 is left out: “{cell}” isn’t an alpha acid from 0.5 to 40%."]
+}
+
+test "other units and currencies are never taken for the page's own" {
+  offer = offer_in("Lot,Alpha,Stock (lb)\nWren,12.4,100")
+  expect offer.lots[0].stock is none and offer.problems == ["Column 3, “Stock (lb)”, is ignored."]
+  expect offer_in("Wren,12,2,100 lb").lots.is_empty()
+    and offer_in("Wren,12,2,100,€9").lots.is_empty()
+}
+
+test "each kind of bad row gets one problem" {
+  offer =
+    offer_in(each("Wren\t12\t2\t1,200", ",12,2", "Wren 12 2", "Lot,Alpha\nWren,12,4", "\"Wren,12"))
+  expect offer.lots.is_empty() and offer.problems.size == 1
+}
+
+test "a name that's listed twice is only read once" {
+  offer = offer_in("Wren,12\nWREN,13")
+  expect offer.lots.map(lot => lot.alpha) == [12] and offer.problems.size == 1
+}
+
+test "a lot that's on the bench is updated, and keeps what the list has no column for" {
+  expect offer_in("Lot,Price,Oil\nbold,35,").lots == [Lot { ..bold, price: 35, oil: none }]
+}
+
+test "any lot's figures read back as they were written" (given: Lot) {
+  lot = Lot { ..given, id: unsaved_id, name: "Wren" }
+  facts = [lot.alpha?.text(), lot.oil?.text(), lot.stock?.text(), lot.price?.text()]
+  cells = (facts + lot.ratings.map(rating => rating?.text())).map(cell => Text(cell else ""))
+  expect offer_in("Wren\t{cells.join("\t")}") == Offer { lots: [lot] }
+}
+
+test "no text makes the reader panic" (text: Text) { _ = offer_in(text) }
