@@ -8,6 +8,7 @@ import ./views/compare { Compare }
 import ./views/figure { WorkingSheet }
 import ./views/lot_form { LotDialog }
 import ./views/lots { Lots }
+import ./views/paste { PasteDialog }
 import ./views/recipe_form { RecipeForm }
 
 table Screen | label: Str {
@@ -32,6 +33,7 @@ view Page() {
     </main>
     <WorkingSheet/>
     <LotDialog/>
+    <PasteDialog/>
     <toasts.ToastList/>
     <tooltips.Tooltips/>
   </div>

@@ -2,6 +2,7 @@
 import ../rules/ranking
 import ../store
 import ./matrix { Matrix }
+import ./paste { PasteButton }
 import ./weights { WeightPanel }
 
 pub view Compare() {
@@ -13,6 +14,7 @@ pub view Compare() {
           "Every column is dosed to the house beer’s bitterness and dry-hop oil. Open any underlined figure to see its arithmetic."
         </p>
       </hgroup>
+      <PasteButton/>
     </header>
     if not store.field.is_empty() {
       <WeightPanel/>

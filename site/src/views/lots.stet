@@ -4,6 +4,7 @@ import ../store
 import ./colors { hue }
 import ./lot_form { open_lot, open_new_lot }
 import ./lot_table { LotTable }
+import ./paste { PasteButton }
 
 fn remove_all() {
   store.change(it => {
@@ -23,6 +24,7 @@ pub view Lots() {
         "Remove all"
       </button>
       <button on.click={open_new_lot()}><Icon name={icons.plus}/>"Add a lot"</button>
+      <PasteButton/>
     </header>
     <div class="panel">
       <LotTable lots={store.bench.lots} label="Lots on offer">
