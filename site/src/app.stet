@@ -4,6 +4,7 @@ import widgets/tabs
 import widgets/toasts
 import widgets/tooltips
 import ./store
+import ./views/blend_form { BlendDialog }
 import ./views/compare { Compare }
 import ./views/figure { WorkingSheet }
 import ./views/lot_form { LotDialog }
@@ -33,6 +34,7 @@ view Page() {
     </main>
     <WorkingSheet/>
     <LotDialog/>
+    <BlendDialog/>
     <PasteDialog/>
     <toasts.ToastList/>
     <tooltips.Tooltips/>

@@ -1,5 +1,6 @@
 // All that can be said of a candidate before any weight is chosen. Nothing here or in the files
 // that it imports knows of the weights, so they can't change a dose or a figure.
+import ./aroma
 import ./dosing { Bill, Part, matched_bill }
 import ./figures { Figures }
 import ./hops { Lot, Tenths }
@@ -36,4 +37,8 @@ pub fn Appraisal.new(recipe: Recipe, scale: Scale, take candidate: Candidate) ->
 
 pub fn Appraisal.points(self, criterion: Criterion) -> Tenths? {
   @scale.points(@figures, criterion)
+}
+
+pub fn Appraisal.profile(self, recipe: Recipe) -> aroma.Profile? {
+  aroma.profile(recipe, try @bill)
 }

@@ -2,7 +2,7 @@
 import json { Json }
 import unicode
 import ./appraisal { Appraisal, Candidate }
-import ./blend { Blend, Ingredient, name_of }
+import ./blend { Blend, Ingredient, mixes, name_of }
 import ./dosing { Part }
 import ./hops { Lot }
 import ./recipe { Recipe }
@@ -14,24 +14,19 @@ pub Bench is Json
 
 pub fn Bench.lot(self, id: Int) -> Lot? { @lots.first_where(lot => lot.id == id) }
 
-// This is none if one of the lots has gone.
-pub fn Bench.parts(self, ingredients: [Ingredient]) -> List<Part>? {
+// This is none if the mix is empty, or one of its lots has gone.
+fn Bench.blended(self, id: Int, mix: [Ingredient]) -> Candidate? {
   var parts = List<Part>()
-  for ingredient in ingredients {
+  for ingredient in mix {
     parts.push(Part { lot: try @lot(ingredient.lot_id), share: ingredient.share })
   }
 
-  parts
+  if parts.is_empty() { return none }
+  Candidate { id, name: name_of(parts), parts }
 }
 
-pub fn Bench.candidates(self) -> List<Candidate> {
-  var found = @lots.map(lot => Candidate.of(lot))
-  for mix in @blends {
-    parts = @parts(mix.ingredients) else continue
-    found.push(Candidate { id: mix.id, name: name_of(parts), parts })
-  }
-
-  found
+fn Bench.candidates(self) -> List<Candidate> {
+  @lots.map(lot => Candidate.of(lot)) + @blends.filter_map(mix => @blended(mix.id, mix.ingredients))
 }
 
 // Every candidate, dosed and appraised. It's empty if the recipe gives nothing to measure by.
@@ -73,4 +68,24 @@ pub fn Bench.save_lot(edit self, take lot: Lot) {
 pub fn Bench.remove(edit self, id: Int) {
   @lots.retain(lot => lot.id != id)
   @blends.retain(mix => mix.id != id and not mix.has_lot(id))
+}
+
+pub fn Bench.save_blend(edit self, take mix: Blend) {
+  if @blends.find_where(other => other.id == mix.id) is some(at) {
+    @blends[at] = mix
+  } else {
+    mix.id = @new_id()
+    @blends.push(mix)
+  }
+}
+
+// Appraises a mix that needn't be on the bench.
+pub fn Bench.try_mix(self, mix: [Ingredient]) -> Appraisal? {
+  Appraisal(@recipe, try Scale.of(@recipe), try @blended(unsaved_id, mix))
+}
+
+// The mix of these lots that smells most like the house beer, or none if that can't be known.
+pub fn Bench.closest_mix(self, lot_ids: [Int]) -> List<Ingredient>? {
+  tried = mixes(lot_ids).filter_map(mix => some((try @try_mix(mix)?.figures.aroma_difference, mix)))
+  (try tried.min_by(((difference, _)) => difference)).1
 }

@@ -91,6 +91,12 @@ pub fn score(entry: Appraisal, weights: Weights) -> Tenths? {
   (try total(entry, weights)).div(weights.sum(), :half_up)
 }
 
+// The score as it's shown, or the reason that there isn't one.
+pub fn standing(entry: Appraisal, weights: Weights) -> Text {
+  if obstacle(entry, weights) is some(reason) { return reason.label() }
+  score(entry, weights)?.text() else "–"
+}
+
 pub fn totals(field: [Appraisal], weights: Weights) -> List<Tenths?> {
   field.map(entry => total(entry, weights))
 }

@@ -31,12 +31,11 @@ pub view Score(entry: Appraisal) {
 
   if entry.candidate.id == house_id {
     <small>"The target"</small>
-  } else if ranking.obstacle(entry, store.weights) is some(obstacle) {
-    <Figure class="obstacle" text={obstacle.label()} on.click={open()}/>
   } else {
+    is_ranked = ranking.obstacle(entry, store.weights) is none
     <Figure
-      class="score"
-      text={ranking.score(entry, store.weights)?.text() else "–"}
+      class={if is_ranked { "score" } else { "obstacle" }}
+      text={ranking.standing(entry, store.weights)}
       on.click={open()}
     />
   }

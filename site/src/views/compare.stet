@@ -1,6 +1,7 @@
 // The main screen: the verdict, and the columns behind it.
 import ../rules/ranking
 import ../store
+import ./blend_form { BlendButton }
 import ./matrix { Matrix }
 import ./paste { PasteButton }
 import ./weights { WeightPanel }
@@ -14,6 +15,7 @@ pub view Compare() {
           "Every column is dosed to the house beer’s bitterness and dry-hop oil. Open any underlined figure to see its arithmetic."
         </p>
       </hgroup>
+      <BlendButton/>
       <PasteButton/>
     </header>
     if not store.field.is_empty() {

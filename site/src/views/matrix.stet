@@ -2,13 +2,13 @@
 import icons { Icon }
 import ../rules/appraisal { Appraisal, Candidate }
 import ../rules/aroma
-import ../rules/dosing { Bill, Part, house_bill, match_addition }
 import ../rules/hops { Fact }
 import ../rules/ranking
 import ../rules/recipe { Addition, house_id }
 import ../rules/scale { Criterion }
 import ../rules/units
 import ../store
+import ./blend_form { open_blend }
 import ./cells
 import ./colors { hue }
 import ./figure { Figure, Known }
@@ -124,17 +124,15 @@ view Heading(column: Column) {
       }
     </span>
     <span class="name">{column.entry.candidate.name}</span>
-    if not is_house and not column.entry.candidate.is_blend() {
+    if not is_house {
       <EditButton candidate={column.entry.candidate}/>
     }
-    <Aroma bill={column.entry.bill} has_labels={is_house}/>
+    <Radar
+      profile={column.entry.profile(store.recipe)}
+      house={aroma.house_profile(store.recipe)}
+      has_labels={is_house}
+    />
   </th>
-}
-
-view Aroma(bill: Bill?, has_labels: Bool) {
-  profile = if bill is some(known) { aroma.profile(store.recipe, known) } else { none }
-
-  <Radar profile={profile} house={aroma.house_profile(store.recipe)} has_labels={has_labels}/>
 }
 
 view EditButton(candidate: Candidate) {
@@ -142,7 +140,9 @@ view EditButton(candidate: Candidate) {
     class="ghost icon small pencil"
     aria-label="Edit {candidate.name}"
     data-tip="Edit"
-    on.click={open_lot(candidate.parts[0].lot)}
+    on.click={
+      if candidate.is_blend() { open_blend(candidate.id) } else { open_lot(candidate.parts[0].lot) }
+    }
   >
     <Icon name={icons.pencil}/>
   </button>
