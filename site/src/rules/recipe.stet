@@ -66,3 +66,5 @@ pub data Recipe {
   hop: HouseHop,
   additions: List<Addition>,
 }
+
+pub fn Recipe.total_grams(self) -> Int { @additions.sum(addition => Int(addition.grams)) }

@@ -27,7 +27,7 @@ pub data Scale {
 
 // There's no scale for a recipe that has no hops, or whose hops soak up all of its beer.
 pub fn Scale.of(recipe: Recipe) -> Scale? {
-  if recipe.additions.all(addition => addition.grams == 0) { return none }
+  if recipe.total_grams() == 0 { return none }
   bill = house_bill(recipe)
   Scale {
     house_loss: figures.beer_lost(recipe, bill),

@@ -1,0 +1,36 @@
+// A run of batches, which can't use more of any lot than exists.
+import ./dosing { Bill }
+import ./hops { Lot, in_grams }
+
+// A stock that's unknown can't be drawn on.
+fn available(lot: Lot) -> Int { in_grams(lot.stock else 0) }
+
+// Other files can't write these fields, so `add` is the only way for a batch to get in.
+pub type Plan { pub readonly lots: List<Lot>, pub readonly batches: List<Bill> }
+  claim every batch in @batches {
+    every dose in batch.doses { @lots.has(dose.lot) }
+  }
+  claim every lot in @lots { @batches.sum(batch => batch.grams_of(lot)) <= available(lot) }
+
+pub fn Plan.new(take lots: List<Lot>) -> Plan { Plan { lots, batches: [] } }
+
+pub fn Plan.grams_used(self, lot: Lot) -> Int { @batches.sum(batch => batch.grams_of(lot)) }
+
+pub data RunsOut { lot: Lot }
+
+pub fn Plan.add(edit self, batch: Bill) {
+  require batch.doses.all(dose => @lots.has(dose.lot))
+
+  // A batch is refused only if it doesn't fit.
+  claim succeeds == every lot in old @lots {
+    (old self).grams_used(lot) + batch.grams_of(lot) <= available(lot)
+  }
+
+  claim @batches == if succeeds { old @batches + [batch] } else { old @batches }
+
+  for lot in @lots {
+    if @grams_used(lot) + batch.grams_of(lot) > available(lot) { fail RunsOut { lot } }
+  }
+
+  @batches.push(batch)
+}

@@ -1,0 +1,121 @@
+// Ways to spend the last of the old hop, on the way to a replacement.
+import ./aroma { Profile }
+import ./dosing { Bill, Dose, Part, match_addition }
+import ./figures
+import ./hops { Hundredths, Lot, Thousandths, in_grams }
+import ./plan { Plan }
+import ./recipe { Addition, Recipe }
+
+pub const shortest_span = 2
+pub const longest_span = 12
+
+// How many batches may have some of the old hop.
+pub type Span = Int where shortest_span <= it <= longest_span
+
+pub table Pace | label: Str        | summary: Str {
+  sudden       | "Old stock first" | "Brew as usual for as long as you can, then switch."
+  even         | "Even split"      | "Give each batch the same amount of the old hop."
+  taper        | "Taper"           | "Give each batch a little less than the one before."
+}
+
+// The grams of the old hop in each batch of the span.
+pub fn allowances(pace: Pace, stock: Int, full_batch: Int, span: Span) -> List<Int> {
+  require stock >= 0 and full_batch >= 0
+  claim every grams in result { 0 <= grams <= full_batch }
+
+  List.filled_by(span, at => match pace {
+    :sudden => (stock - at * full_batch).clamp(0, full_batch)
+    :even => min(full_batch, stock / span)
+    // An even ramp from a full batch down to nothing takes half of the span's hops. Any more would
+    // make the last step steeper, so it's left over.
+    :taper => min(2 * stock, span * full_batch) * (span - at) / (span * (span + 1))
+  })
+}
+
+// The grams of an addition that stay the old hop. Every addition keeps the same fraction.
+pub fn kept_grams(recipe: Recipe, addition: Addition, allowance: Int) -> Int {
+  if allowance == 0 { 0 } else { addition.grams * allowance / recipe.total_grams() }
+}
+
+// A batch in which the parts make up the bitterness and oil that the allowance doesn't bring.
+fn topped_up(recipe: Recipe, parts: [Part], allowance: Int) -> Bill? {
+  var doses = List<Dose>()
+  for addition in recipe.additions {
+    kept = kept_grams(recipe, addition, allowance)
+    doses.push(Dose { lot: recipe.hop.lot(), addition, grams: kept })
+    doses.append(
+      try match_addition(recipe.hop, Addition { ..addition, grams: addition.grams - kept }, parts)
+    )
+  }
+
+  Bill { doses: doses.filter(dose => dose.grams > 0) }
+}
+
+// The span's batches, and then one of the replacement alone. If a lot runs out first, the plan
+// stops there and `short_of` names it.
+pub data Changeover { key pace: Pace, allowances: List<Int>, plan: Plan, short_of: Lot? = none }
+
+// This is none if a dose is unknown.
+pub fn Changeover.of(recipe: Recipe, parts: [Part], pace: Pace, span: Span) -> Changeover? {
+  shares = allowances(pace, in_grams(recipe.hop.stock), recipe.total_grams(), span) + [0]
+  var run = Plan([recipe.hop.lot()] + parts.map(part => part.lot))
+  for allowance in shares {
+    run.add(try topped_up(recipe, parts, allowance)) catch short {
+      return Changeover { pace, allowances: shares, plan: run, short_of: short.lot }
+    }
+  }
+
+  Changeover { pace, allowances: shares, plan: run }
+}
+
+// The beer that a regular last tasted, which before the first batch is the house beer.
+pub fn Changeover.profile_before(self, recipe: Recipe, at: Size) -> Profile? {
+  if at == 0 { return aroma.house_profile(recipe) }
+  aroma.profile(recipe, @plan.batches[at - 1])
+}
+
+// How far a batch's aroma is from the one before it.
+pub fn Changeover.step(self, recipe: Recipe, at: Size) -> Hundredths? {
+  (try aroma.profile(recipe, @plan.batches[at])).difference(try @profile_before(recipe, at))
+}
+
+// A plan that stops short has none, since its largest step may be the one that it never takes.
+pub fn Changeover.largest_step(self, recipe: Recipe) -> Hundredths? {
+  if @short_of is not none { return none }
+  var largest: Hundredths = 0
+  for at in 0..@plan.batches.size { largest = max(largest, try @step(recipe, at)) }
+  largest
+}
+
+pub fn Changeover.cost(self, recipe: Recipe) -> Hundredths? {
+  var total: Hundredths = 0
+  for batch in @plan.batches { total += try figures.batch_cost(recipe, batch) }
+  total
+}
+
+pub fn Changeover.packaged(self, recipe: Recipe) -> Hundredths {
+  @plan.batches.sum(batch => figures.packaged(recipe, batch))
+}
+
+pub fn Changeover.cost_per_liter(self, recipe: Recipe) -> Thousandths? {
+  Thousandths.from_ratio((try @cost(recipe)).units, @packaged(recipe).units, :half_up)
+}
+
+// The pace whose largest step is smaller than any other's.
+pub fn gentlest(recipe: Recipe, options: [Changeover]) -> Pace? {
+  least = try options.filter_map(option => option.largest_step(recipe)).min()
+  best = options.filter(option => option.largest_step(recipe) == least)
+  if best.size == 1 { best[0].pace } else { none }
+}
+
+// The shortest span over which a taper is at its gentlest.
+pub fn gentlest_span(recipe: Recipe, parts: [Part]) -> Span {
+  var tried = List<(Hundredths, Span)>()
+  for span in shortest_span..=longest_span {
+    tried.push(
+      (Changeover.of(recipe, parts, :taper, span)?.largest_step(recipe) else continue, span)
+    )
+  }
+
+  tried.min()?.1 else shortest_span
+}
