@@ -11,9 +11,11 @@ import ./views/lot_form { LotDialog }
 import ./views/lots { Lots }
 import ./views/paste { PasteDialog }
 import ./views/recipe_form { RecipeForm }
+import ./views/stretch { Stretch }
 
 table Screen | label: Str {
   compare    | "Compare"
+  stretch    | "Stretch"
   lots       | "Lots"
   recipe     | "Recipe"
 }
@@ -27,6 +29,7 @@ view Page() {
       <tabs.Panel id="screens">
         match @screen {
           :compare => <Compare/>
+          :stretch => <Stretch/>
           :lots => <Lots/>
           :recipe => <RecipeForm/>
         }

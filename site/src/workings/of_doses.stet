@@ -16,33 +16,40 @@ fn part_potency(part: Part, stage: Stage) -> Text? {
   potency_text(Hundredths.units(try dosing.potency(part.lot, stage)), stage)
 }
 
-pub fn dose(recipe: Recipe, addition: Addition, parts: [Part]) -> Working {
+fn blend_potency(parts: [Part], stage: Stage) -> Text? {
+  potency_text(TenThousandths.units(try dosing.blend_potency(parts, stage)), stage)
+}
+
+fn blend_step(parts: [Part], stage: Stage) -> Step {
+  terms = parts.map(part => "{part.share}% × {term(part_potency(part, stage))}")
+  label = if stage.is_kettle { "Alpha acid in the blend" } else { "Oil in the blend" }
+  Step { label, sum: terms.join(" + "), result: blend_potency(parts, stage) }
+}
+
+// The dose of one of the parts. `amount` is how to write the addition's grams.
+pub fn part_step(recipe: Recipe, addition: Addition, parts: [Part], at: Size, amount: Str) -> Step {
   stage = addition.stage
   house = potency_text(Hundredths.units(dosing.house_potency(recipe.hop, stage)), stage)
-  blended =
-    dosing.blend_potency(parts, stage).map(it => potency_text(TenThousandths.units(it), stage))
-  doses = dosing.match_addition(recipe.hop, addition, parts)
-
-  var steps = List<Step>()
-  if parts.size > 1 {
-    terms = parts.map(part => "{part.share}% × {term(part_potency(part, stage))}")
-    label = if stage.is_kettle { "Alpha acid in the blend" } else { "Oil in the blend" }
-    steps.push(Step { label, sum: terms.join(" + "), result: blended })
+  share = if parts.size > 1 { " × {parts[at].share}%" } else { "" }
+  Step {
+    label: parts[at].lot.name,
+    sum: "{amount} × {house} ÷ {term(blend_potency(parts, stage))}{share}",
+    result: dosing.match_addition(recipe.hop, addition, parts).map(it => units.grams(it[at].grams)),
   }
+}
 
-  for at, part in parts {
-    share = if parts.size > 1 { " × {part.share}%" } else { "" }
-    sum = "{units.grams(addition.grams)} × {house} ÷ {term(blended)}{share}"
-    steps.push(Step {
-      label: part.lot.name,
-      sum,
-      result: doses.map(it => units.grams(it[at].grams)),
-    })
+pub fn dose(recipe: Recipe, addition: Addition, parts: [Part]) -> Working {
+  amount = units.grams(addition.grams)
+  var steps = List.filled_by(parts.size, at => part_step(recipe, addition, parts, at, amount))
+  if parts.size > 1 { steps.insert(0, blend_step(parts, addition.stage)) }
+
+  matched = if addition.stage.is_kettle { "alpha acid, and so the same bitterness," } else { "oil" }
+  Working {
+    title: addition.label(),
+    answer: dosing.match_addition(recipe.hop, addition, parts).map(it => units.doses(it)),
+    method: "This brings the same {matched} as {amount} of {recipe.hop.name}. It’s rounded up to a whole gram.",
+    steps,
   }
-
-  matched = if stage.is_kettle { "alpha acid, and so the bitterness," } else { "oil" }
-  method = "This brings the same {matched} as {units.grams(addition.grams)} of {recipe.hop.name}. It’s rounded up to a whole gram."
-  Working { title: addition.label(), answer: doses.map(it => units.doses(it)), method, steps }
 }
 
 pub fn bitterness(recipe: Recipe, bill: Bill) -> Working {

@@ -1,0 +1,96 @@
+// Three ways to spend the old stock, side by side, and the batches of the one that's chosen.
+import ../rules/appraisal { Candidate }
+import ../rules/stretch {
+  Changeover, Pace, Span, gentlest, gentlest_span, longest_span, shortest_span,
+}
+import ../rules/units
+import ../store
+import ./batches { Batches }
+import ./colors { hue }
+import ./plan_card { PlanCard }
+
+// Until the brewer chooses, these follow the best candidate and its gentlest taper.
+var chosen_id: Int? = none
+var chosen_span: Span? = none
+var shown_pace = Pace.taper
+
+// Only a candidate whose doses are known can be planned with.
+live usable = store.places
+  .map(place => store.field[place.at])
+  .filter(entry => entry.bill is not none)
+  .map(entry => entry.candidate)
+
+pub view Stretch() {
+  <div class="screen">
+    <header class="screen-title">
+      <hgroup>
+        <h2>
+          hop = store.recipe.hop
+          if hop.stock == 0 {
+            "There’s no {hop.name} left to stretch"
+          } else {
+            "Stretch the last {units.kilos(hop.stock)} of {hop.name}"
+          }
+        </h2>
+        <p>
+          "Regulars notice a jump from one batch to the next more than a slow drift. Every batch here still matches on bitterness and oil."
+        </p>
+      </hgroup>
+    </header>
+    if @usable.first() is some(best) {
+      <Plans candidate={@usable.first_where(it => it.id == @chosen_id) else best}/>
+    } else {
+      <p class="panel">
+        "Nothing on offer can be dosed yet. The Compare tab shows what’s missing."
+      </p>
+    }
+  </div>
+}
+
+view Plans(candidate: Candidate) {
+  live suggested = gentlest_span(store.recipe, candidate.parts)
+  live span: Span = @chosen_span else @suggested
+  live options =
+    Pace.all.filter_map(pace => Changeover.of(store.recipe, candidate.parts, pace, @span))
+  live best_pace = gentlest(store.recipe, @options)
+  live ceiling = plan_card.highest_difference(@options)
+
+  <div class="panel choices">
+    <label>
+      "Changing to"
+      <select value={candidate.id} on.change={@chosen_id = value}>
+        for choice in @usable { <option value={choice.id}>{choice.name}</option> }
+      </select>
+    </label>
+    <label>
+      <span class="span">"over {@span} batches"</span>
+      <input
+        type="range"
+        aria-label="Batches to stretch over"
+        min={shortest_span}
+        max={longest_span}
+        value={@span}
+        on.input={@chosen_span = value}
+      />
+    </label>
+    if @span != @suggested {
+      <button class="link" on.click={@chosen_span = none}>
+        "Go back to the suggested {@suggested}"
+      </button>
+    }
+  </div>
+  <div class="plans tinted" style.--hue={hue(candidate.id)}>
+    for option in @options {
+      <PlanCard
+        option={option}
+        ceiling={@ceiling}
+        is_gentlest={@best_pace == option.pace}
+        is_shown={@shown_pace == option.pace}
+        on.show={@shown_pace = option.pace}
+      />
+    }
+  </div>
+  if @options.first_where(it => it.pace == @shown_pace) is some(option) {
+    <Batches option={option} parts={candidate.parts}/>
+  }
+}

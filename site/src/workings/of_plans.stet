@@ -1,0 +1,129 @@
+// The arithmetic of a changeover, and of the batches in it.
+import ../rules/aroma
+import ../rules/dosing { Part }
+import ../rules/figures
+import ../rules/hops { Lot, in_grams }
+import ../rules/recipe { Addition, Recipe, house_id }
+import ../rules/stretch { Changeover, kept_grams }
+import ../rules/units
+import ./of_doses
+import ./of_figures
+import ./working { Step, Working, term }
+
+const step_method = "A step is how far a batch’s aroma is from the batch before, which is what a regular would notice. The first is measured from the house beer."
+
+pub fn step(recipe: Recipe, option: Changeover, at: Size) -> Working {
+  found = step_to(recipe, option, at)
+  Working { title: "Step in aroma", answer: found.result, method: step_method, steps: [found] }
+}
+
+fn step_to(recipe: Recipe, option: Changeover, at: Size) -> Step {
+  label = "Gaps in each note at batch {at + 1}"
+  if aroma.profile(recipe, option.plan.batches[at]) is some(own)
+      and option.profile_before(recipe, at) is some(before) {
+    return of_figures.gaps(label, own, before)
+  }
+
+  Step { label, sum: "a rating or an oil figure is missing", result: none }
+}
+
+pub fn largest_step(recipe: Recipe, option: Changeover) -> Working {
+  caveat = if option.short_of is not none {
+    " This plan stops short, so its largest step isn’t known."
+  } else {
+    ""
+  }
+
+  Working {
+    title: "Largest step",
+    answer: option.largest_step(recipe)?.text(),
+    method: "{step_method}{caveat}",
+    steps: List.filled_by(option.plan.batches.size, at => step_to(recipe, option, at)),
+  }
+}
+
+pub fn cost_per_liter(recipe: Recipe, option: Changeover) -> Working {
+  (batches, currency) = (option.plan.batches, recipe.currency)
+  costs = batches.map(
+    batch => term(figures.batch_cost(recipe, batch).map(it => units.money(it, currency)))
+  )
+  volumes = batches.map(batch => units.liters(figures.packaged(recipe, batch)))
+  cost = option.cost(recipe).map(it => units.money(it, currency))
+  volume = units.liters(option.packaged(recipe))
+  answer = option.cost_per_liter(recipe).map(it => units.money(it, currency))
+  steps: List<Step> = [
+    Step { label: "The batches cost", sum: costs.join(" + "), result: cost },
+    Step { label: "They package", sum: volumes.join(" + "), result: volume },
+    Step { label: "Per liter", sum: "{term(cost)} ÷ {volume}", result: answer },
+  ]
+
+  method = "This covers the whole changeover, with the old stock at the price that you paid."
+  Working { title: "Cost per liter", answer, method, steps }
+}
+
+pub fn stock_used(option: Changeover, lot: Lot) -> Working {
+  used = option.plan.grams_used(lot)
+  answer = units.grams_as_kilos(used)
+  draws = option.plan.batches.map(batch => units.grams_as_kilos(batch.grams_of(lot)))
+  stock = term(lot.stock.map(it => units.kilos(it)))
+  left = lot.stock.map(it => units.grams_as_kilos(in_grams(it) - used))
+  steps: List<Step> = [
+    Step { label: "Batch by batch", sum: draws.join(" + "), result: answer },
+    Step { label: "Left over", sum: "{stock} − {answer}", result: left },
+  ]
+
+  Working {
+    title: "{lot.name} used",
+    answer,
+    method: "A plan stops before any batch that its stock can’t cover.",
+    steps,
+  }
+}
+
+// What to weigh out of one lot, for each addition of one batch.
+pub fn weigh_out(recipe: Recipe, parts: [Part], option: Changeover, at: Size, lot: Lot) -> Working {
+  allowance = option.allowances[at]
+  var steps: List<Step> = [allowance_step(recipe, option, at)]
+  for addition in recipe.additions {
+    kept = kept_grams(recipe, addition, allowance)
+    if lot.id == house_id {
+      sum = "{units.grams(addition.grams)} × {units.grams(allowance)} ÷ {units.grams(recipe.total_grams())}"
+      steps.push(Step { label: addition.label(), sum, result: units.grams(kept) })
+    } else {
+      rest = Addition { ..addition, grams: addition.grams - kept }
+      position =
+        parts.find_where(part => part.lot.id == lot.id) else panic("it's one of the plan's lots")
+      amount = "({units.grams(addition.grams)} − {units.grams(kept)})"
+      steps.push(Step {
+        ..of_doses.part_step(recipe, rest, parts, position, amount),
+        label: addition.label(),
+      })
+    }
+  }
+
+  Working {
+    title: lot.name,
+    answer: units.grams(option.plan.batches[at].grams_of(lot)),
+    method: "Every addition keeps the same fraction of {recipe.hop.name}, rounded down. The replacement matches the rest, by alpha acid in the kettle and by oil in the dry hop, rounded up.",
+    steps,
+  }
+}
+
+fn allowance_step(recipe: Recipe, option: Changeover, at: Size) -> Step {
+  (stock, full) = (in_grams(recipe.hop.stock), recipe.total_grams())
+  span = option.allowances.size - 1
+  sum = match option.pace {
+    _ if at == span => "none, once the stretch is over"
+    :sudden =>
+      "{units.grams(stock)} − {at} × {units.grams(full)}, kept between nothing and a full batch"
+    :even => "{units.grams(stock)} ÷ {span}, up to a full batch"
+    :taper if 2 * stock > span * full => "{units.grams(full)} × {span - at} ÷ {span + 1}"
+    :taper => "{units.grams(stock)} × {span - at} ÷ {span * (span + 1) / 2}"
+  }
+
+  Step {
+    label: "{recipe.hop.name} set aside for this batch",
+    sum,
+    result: units.grams(option.allowances[at]),
+  }
+}
