@@ -1,5 +1,6 @@
 // A bench on which a brewer compares replacements for a hop that has run short.
 import icons { Icon }
+import widgets/dialog
 import widgets/tabs
 import widgets/toasts
 import widgets/tooltips
@@ -9,6 +10,7 @@ import ./views/compare { Compare }
 import ./views/figure { WorkingSheet }
 import ./views/lot_form { LotDialog }
 import ./views/lots { Lots }
+import ./views/method { Method }
 import ./views/paste { PasteDialog }
 import ./views/recipe_form { RecipeForm }
 import ./views/stretch { Stretch }
@@ -18,6 +20,7 @@ table Screen | label: Str {
   stretch    | "Stretch"
   lots       | "Lots"
   recipe     | "Recipe"
+  method     | "Estimates"
 }
 
 var screen = Screen.compare
@@ -26,12 +29,18 @@ view Page() {
   <div class="page">
     <Masthead/>
     <main>
+      if store.is_unreadable {
+        <p class="alert warning" role="alert">
+          "What this browser had saved couldn’t be read, so this is the example."
+        </p>
+      }
       <tabs.Panel id="screens">
         match @screen {
           :compare => <Compare/>
           :stretch => <Stretch/>
           :lots => <Lots/>
           :recipe => <RecipeForm/>
+          :method => <Method/>
         }
       </tabs.Panel>
     </main>
@@ -39,6 +48,7 @@ view Page() {
     <LotDialog/>
     <BlendDialog/>
     <PasteDialog/>
+    <dialog.ConfirmDialog/>
     <toasts.ToastList/>
     <tooltips.Tooltips/>
   </div>
@@ -49,7 +59,10 @@ view Masthead() {
     <Icon name={icons.hop}/>
     <hgroup>
       <h1>"Hop Substitution Bench"</h1>
-      <p>"Replacing {store.recipe.hop.name} in {store.recipe.name}"</p>
+      <p>
+        "Replacing {store.recipe.hop.name} in {store.recipe.name}"
+        if store.is_example { " (an invented example)" }
+      </p>
     </hgroup>
     <tabs.Tabs
       id="screens"

@@ -18,6 +18,8 @@ pub live recipe = @bench.recipe
 pub live field = @bench.field()
 pub live places = ranking.places(@field, @weights)
 pub live winner = ranking.winner(@field, @weights)
+pub live is_example = @bench == example_bench()
+pub live is_unreadable = @saved_bench.is_unreadable
 pub live can_undo = @history.can_undo()
 pub live can_redo = @history.can_redo()
 

@@ -1,10 +1,19 @@
 // The house beer and its hop. Each field is saved as it's left.
+import widgets/dialog
 import ../rules/aroma
+import ../rules/example { example_bench }
 import ../rules/hops { Note }
 import ../rules/recipe { Currency, HouseHop, Recipe }
 import ../store
 import ./additions { Additions }
 import ./radar { Radar }
+
+fn restore_example() {
+  question = "Replace your recipe, lots and blends with the example?"
+  if await dialog.confirm(question, accept: "Replace them", is_destructive: true) {
+    store.change(it => it = example_bench())
+  }
+}
 
 pub view RecipeForm() {
   <div class="screen">
@@ -15,6 +24,9 @@ pub view RecipeForm() {
           "This is what every replacement has to match. Changes are saved in this browser as you go."
         </p>
       </hgroup>
+      <button disabled={store.is_example} on.click={await restore_example()}>
+        "Restore the example"
+      </button>
     </header>
     <div class="pair">
       <div class="screen">

@@ -1,0 +1,47 @@
+import test_tabs { css, open_tab }
+
+with test_tabs
+
+test "the estimates are stated on the page" {
+  tab = open_tab("/")
+  tab.click("Estimates")
+  expect tab.is_visible("6 L per kg in the kettle, 12 L per kg of dry hops")
+  expect tab.has_text(css("main"), "25% up to 5 minutes, 10% up to 20, and 2% beyond")
+}
+
+test "the example says that it's one, and can be brought back" {
+  tab = open_tab("/")
+  expect tab.has_text(css(".masthead p"), "invented example")
+  tab.click("Lots")
+  tab.click("Remove all")
+  expect not tab.has_text(css(".masthead p"), "invented example")
+  tab.click("Recipe")
+  tab.click("Restore the example")
+  tab.click("Cancel")
+  expect not tab.has_text(css(".masthead p"), "invented example")
+  tab.click("Restore the example")
+  tab.click("Replace them")
+  expect tab.has_text(css(".masthead p"), "invented example")
+}
+
+test "a saved bench that can't be read is owned up to" {
+  tab = open_tab("/")
+  tab.store(:local, "bench", "[")
+  expect tab.has_text(css("main [role=alert]"), "couldn’t be read")
+}
+
+test "every screen fits a phone" {
+  tab = open_tab("/")
+  tab.resize(360, 740)
+  for item in Screen.all {
+    tab.click(item.label)
+    expect not tab.overflows_horizontally(css("html"))
+  }
+}
+
+test "the page survives random use from any screen" {
+  set_time_limit(180s)
+  tab = open_tab("/")
+  tab.click(Screen.all[each(0..4)].label)
+  tab.run_random_steps(40)
+}
