@@ -6,6 +6,7 @@
   --font-heading: "Iowan Old Style", Charter, "Bitstream Charter", Georgia, serif;
   --font-size: 14px;
   --radius: 8px;
+  --background: var(--card);
   --paper: light-dark(#f6f3ea, #15160f);
   --rule: color-mix(in oklab, var(--border) 65%, transparent);
   --caution: light-dark(#8a4b00, #f2b765);
@@ -22,7 +23,16 @@ h1, h2, h3 { font-family: var(--font-heading); font-variant-numeric: lining-nums
 .page { --gutter: max(clamp(0.75rem, 2vw, 1.5rem), (100vw - 88rem) / 2) }
 .page > main { padding: 1.1rem var(--gutter) 3rem }
 
-.masthead { display: flex; flex-wrap: wrap; align-items: center; gap: 0.4rem 0.7rem; padding: 0.6rem var(--gutter); background: #22331a; color: #f6f3ea }
+.masthead {
+  display: flex;
+  flex-wrap: wrap;
+  align-items: center;
+  gap: 0.4rem 0.7rem;
+  padding: 0.6rem var(--gutter);
+  background: #22331a;
+  color: #f6f3ea;
+}
+
 .masthead > svg { width: 2rem; height: 2rem; color: #b7d97a }
 .masthead h1 { font-size: 1.2rem; line-height: 1.2 }
 .masthead p { margin: 0; color: #c5d1b4; font-size: 0.8rem }
@@ -42,20 +52,49 @@ h1, h2, h3 { font-family: var(--font-heading); font-variant-numeric: lining-nums
 
 .unknown { color: var(--caution); font-style: italic; font-weight: 400 }
 
-.panel { --background: var(--card); padding: 0.7rem 1rem; border: 1px solid var(--border); border-radius: var(--radius); background: var(--card) }
+.panel {
+  padding: 0.7rem 1rem;
+  border: 1px solid var(--border);
+  border-radius: var(--radius);
+  background: var(--card);
+}
+
 .panel.stack { --gap: 0.7rem }
 .panel h3 { margin: 0; font-size: 1.1rem }
 
 .swatch { color: var(--foreground) }
-.swatch::before { content: ""; display: inline-block; width: 0.7em; height: 0.7em; margin-right: 0.35em; border-radius: 2px; background: var(--tint) }
 
-.pair { display: grid; grid-template-columns: repeat(auto-fit, minmax(min(100%, 28rem), 1fr)); gap: 0.9rem }
-.fields { display: grid; grid-template-columns: repeat(auto-fit, minmax(min(45%, 10.5rem), 1fr)); align-items: start; gap: 0.75rem }
+.swatch::before {
+  content: "";
+  display: inline-block;
+  width: 0.7em;
+  height: 0.7em;
+  margin-right: 0.35em;
+  border-radius: 2px;
+  background: var(--tint);
+}
+
+.pair {
+  display: grid;
+  grid-template-columns: repeat(auto-fit, minmax(min(100%, 28rem), 1fr));
+  gap: 0.9rem;
+}
+
+.fields {
+  display: grid;
+  grid-template-columns: repeat(auto-fit, minmax(min(45%, 10.5rem), 1fr));
+  align-items: start;
+  gap: 0.75rem;
+}
+
 .fields.tight { grid-template-columns: repeat(auto-fit, minmax(6rem, 1fr)) }
 .fields :is(input, select) { width: 100%; min-width: 0 }
 .ratings { --radar-size: 8.5rem; display: flex; flex-wrap: wrap; align-items: center; gap: 1rem }
 .ratings > .fields { flex: 1 1 16rem; grid-template-columns: repeat(3, minmax(0, 1fr)) }
 
-.lots { max-height: 70vh }
-.screen-title > button:not(.primary, .ghost) { border: 1px solid var(--border); background: var(--card) }
+.screen-title > button:not(.primary, .ghost) {
+  border: 1px solid var(--border);
+  background: var(--card);
+}
+
 footer > .apart { margin-inline-end: auto }

@@ -13,7 +13,7 @@ pub const longest_span = 12
 pub type Span = Int where shortest_span <= it <= longest_span
 
 pub table Pace | label: Str        | summary: Str {
-  sudden       | "Old stock first" | "Brew as usual for as long as you can, then switch."
+  sudden       | "Old stock first" | "Brew as usual until the stock or the stretch ends."
   even         | "Even split"      | "Give each batch the same amount of the old hop."
   taper        | "Taper"           | "Give each batch a little less than the one before."
 }

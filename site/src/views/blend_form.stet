@@ -123,7 +123,7 @@ view Shares() {
 
 view Preview(entry: Appraisal) {
   <button type="button" disabled={entry.figures.aroma_difference is none} on.click={find_closest()}>
-    <Icon name={icons.wand_sparkles}/>"Find the closest aroma, to {search_step}%"
+    <Icon name={icons.wand_sparkles}/>"Find the closest aroma, in steps of {search_step}%"
   </button>
   <div class="preview">
     <Radar

@@ -50,7 +50,7 @@ test "the closest aroma balances two lots that miss in opposite directions" {
   under = Lot { ..pale.hop.lot(), id: 2, name: "Under", ratings: [4, 1, 2, 1, 1, 3] }
   tab = open_bench([over, under])
   start_blend(tab, ["Over", "Under"])
-  tab.click("Find the closest aroma, to 5%")
+  tab.click("Find the closest aroma, in steps of 5%")
   expect tab.texts(css(".share b")) == ["25%", "75%"] and tab.texts(css(".preview dd"))[0] == "0.00"
 }
 

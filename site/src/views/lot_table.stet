@@ -23,7 +23,7 @@ live columns = list_columns()
 fn list_columns() -> List<data_table.Column> {
   var all: List<data_table.Column> = [data_table.column("name", "Lot")]
   for fact in Fact.all {
-    all.push(data_table.column(fact.name, fact.label, width: 112))
+    all.push(data_table.column(fact.name, fact.label, width: if fact == :oil { 134 } else { 112 }))
   }
 
   for note in Note.all {

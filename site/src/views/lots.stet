@@ -1,5 +1,6 @@
 // The lots on offer.
 import icons { Icon }
+import widgets/toasts
 import ../store
 import ./colors { hue }
 import ./lot_form { open_lot, open_new_lot }
@@ -7,6 +8,7 @@ import ./lot_table { LotTable }
 import ./paste { PasteButton }
 
 fn remove_all() {
+  toasts.show("Removed every lot and blend. Undo, at the top, brings them back.")
   store.change(it => {
     it.lots.clear()
     it.blends.clear()

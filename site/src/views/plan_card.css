@@ -11,10 +11,17 @@ text { fill: var(--muted-foreground); font-size: 10px; text-anchor: middle }
 .axis { stroke: var(--border) }
 polyline { fill: none; stroke: var(--tint); stroke-width: 2 }
 circle, .new { fill: var(--tint) }
-.old { fill: var(--old-stock) }
+.old { fill: light-dark(#d3cfc2, #56534a) }
 .unbrewed { fill: none; stroke: var(--caution); stroke-dasharray: 3 3 }
 
-dl { display: grid; grid-template-columns: minmax(0, 1fr) auto; align-items: baseline; gap: 0 0.5rem; margin: 0 }
+dl {
+  display: grid;
+  grid-template-columns: minmax(0, 1fr) auto;
+  align-items: baseline;
+  gap: 0 0.5rem;
+  margin: 0;
+}
+
 dt { margin: 0; color: var(--muted-foreground); font-weight: 400; overflow-wrap: anywhere }
 dd { margin: 0; font-variant-numeric: tabular-nums; text-align: right }
 .headline { font: 700 1.3rem var(--font-heading) }

@@ -33,7 +33,7 @@ pub fn score(recipe: Recipe, entry: Appraisal, weights: Weights) -> Working {
     result: answer,
   })
 
-  method = "Each figure earns up to 100 points. Matching the house beer on beer lost or on what hops add to a liter’s cost earns 50, and so does an aroma difference of {units.plain(aroma_par)}."
+  method = "Each figure earns up to 100 points. Matching the house beer on beer lost or on what hops add to a liter’s cost earns 50, and so does an aroma difference of {units.plain(aroma_par)}. Ranks go by the score before it’s rounded."
   Working { title: "Score", answer, method, steps }
 }
 
