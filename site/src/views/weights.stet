@@ -47,12 +47,15 @@ view Slider(criterion: Criterion, challenger: Size?) {
   live turning = tipping.tipping_weight(@winners, @weight, try challenger)
 
   <div class="slider" data-criterion={criterion.name}>
-    <div class="reading"><span>{criterion.label}</span><b>"{@weight}"</b></div>
+    <div class="reading" data-tip={describe_reigns(@winners)}>
+      <span>{criterion.label}</span><b>"{@weight}"</b>
+    </div>
     <div class="track">
       <Reigns winners={@winners} turning={@turning}/>
       <input
         type="range"
         aria-label="Weight on {criterion.noun}"
+        aria-description={describe_reigns(@winners)}
         min="0"
         max={max_weight}
         value={@weight}
@@ -63,6 +66,20 @@ view Slider(criterion: Criterion, challenger: Size?) {
       <Tip criterion={criterion} challenger={at} turning={@turning}/>
     }
   </div>
+}
+
+// The track's colors in words, since two candidates' colors may be hard to tell apart.
+fn describe_reigns(winners: [Size?]) -> Text {
+  runs = tipping.reigns(winners).map(reign => {
+    name = if reign.winner is some(at) { store.field[at].candidate.name } else { "nobody" }
+    if reign.first == reign.last {
+      "{name} at {reign.first}"
+    } else {
+      "{name} from {reign.first} to {reign.last}"
+    }
+  })
+
+  "Who wins: {runs.join(", ")}"
 }
 
 view Reigns(winners: [Size?], turning: Weight?) {

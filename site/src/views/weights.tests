@@ -26,6 +26,8 @@ test "the runner-up does win at that weight, and not a step sooner" {
 test "a track is divided where the winner changes" {
   tab = open_bench()
   expect tab.count(css("[data-criterion=cost] .reign")) == 2
+  expect tab.attribute(css("[data-criterion=cost] .reading"), "data-tip")
+    == "Who wins: Mild from 0 to 29, Bold from 30 to 100"
   first = tab.attribute(css("[data-criterion=cost] .reign:first-child"), "style") else ""
   expect first.contains("flex-grow: 30;") and first.contains("--hue: {hue(2)}")
 }
