@@ -21,8 +21,6 @@ pub type Appraisal {
   pub readonly bill: Bill?,
   pub readonly figures: Figures,
   pub readonly scale: Scale,
-  // The points for each Criterion. They're kept, since a slider reads them hundreds of times.
-  earned: List<Tenths?>,
 }
   // It never promises more batches than there's stock for.
   claim if @figures.batches_covered is some(batches) {
@@ -34,11 +32,12 @@ pub type Appraisal {
 pub fn Appraisal.new(recipe: Recipe, scale: Scale, take candidate: Candidate) -> Appraisal {
   bill = matched_bill(recipe, candidate.parts)
   found = if bill is some(known) { Figures.of(recipe, known) } else { Figures {} }
-  earned = Criterion.all.map(criterion => scale.points(found, criterion))
-  Appraisal { candidate, bill, figures: found, scale, earned }
+  Appraisal { candidate, bill, figures: found, scale }
 }
 
-pub fn Appraisal.points(self, criterion: Criterion) -> Tenths? { @earned[Int(criterion)] }
+pub fn Appraisal.points(self, criterion: Criterion) -> Tenths? {
+  @scale.points(@figures, criterion)
+}
 
 pub fn Appraisal.profile(self, recipe: Recipe) -> aroma.Profile? {
   aroma.profile(recipe, try @bill)
