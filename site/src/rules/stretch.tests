@@ -54,3 +54,9 @@ test "every batch is on target, and it's never the old stock that runs out" (
     expect estimates.dry_hop_oil(batch) is some(oil) and (oil - 80.0).abs() < 0.1
   }
 }
+
+test "with stock to spare, no batch gets more than its recipe, and a taper stays even" {
+  expect allowances(:sudden, 90_000, 7000, 3) == [7000, 7000, 7000]
+  expect allowances(:even, 90_000, 7000, 3) == [7000, 7000, 7000]
+  expect allowances(:taper, 90_000, 7000, 3) == [5250, 3500, 1750]
+}

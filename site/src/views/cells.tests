@@ -99,3 +99,8 @@ test "every figure's sheet agrees with its cell, whatever is missing" {
     tab.close()
   }
 }
+
+test "the bar under a figure is as long as its points" {
+  expect open_bench().attribute(css("{second("Beer lost")} + .points div"), "style")
+    == "width: 66.7%;"
+}

@@ -1,6 +1,6 @@
 import test_tabs { css }
 import ../rules/fixtures { bold, mild }
-import ../rules/hops { Lot }
+import ../rules/hops { Lot, Note }
 import ./pages { column_names, fifth_bold, open_bench, row }
 
 with test_tabs
@@ -66,4 +66,27 @@ test "an empty bench says how to begin" {
   expect tab.is_visible("0 lots on offer")
   tab.click("Compare")
   expect tab.is_visible("Paste the lots on offer to begin")
+}
+
+test "each field of the form is saved as its own figure" {
+  tab = open_bench([bold])
+  tab.click("Lots")
+  tab.click("Edit Bold")
+  for at, label in ["Alpha acid, %", "Oil, mL/100 g", "Stock, kg", "Price per kg"] {
+    tab.type(label, "{at + 6}")
+  }
+
+  for at, note in Note.all { tab.type(note.label, "{at}") }
+  tab.click("Save lot")
+  expect tab.texts(css(".lots tbody td")).join(" ")
+    == "Bold 6% 7 8 kg $9.00 0.0 1.0 2.0 3.0 4.0 5.0"
+}
+
+test "the table sorts by the figure whose heading is pressed" {
+  tab = open_bench()
+  tab.click("Lots")
+  for (heading, lowest) in [("Price per kg", "Mild"), ("Stock", "Bold"), ("Alpha acid", "Mild")] {
+    tab.click(heading)
+    expect tab.texts(css(".lots .swatch")).first() == lowest
+  }
 }

@@ -28,6 +28,7 @@ test "a track is divided where the winner changes" {
   expect tab.count(css("[data-criterion=cost] .reign")) == 2
   expect tab.attribute(css("[data-criterion=cost] .reading"), "data-tip")
     == "Who wins: Mild from 0 to 29, Bold from 30 to 100"
+  expect tab.attribute(css("[data-criterion=cost] .notch"), "style") == "left: 30%;"
   first = tab.attribute(css("[data-criterion=cost] .reign:first-child"), "style") else ""
   expect first.contains("flex-grow: 30;") and first.contains("--hue: {hue(2)}")
 }
