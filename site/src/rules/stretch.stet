@@ -79,9 +79,10 @@ pub fn Changeover.step(self, recipe: Recipe, at: Size) -> Hundredths? {
   (try aroma.profile(recipe, @plan.batches[at])).difference(try @profile_before(recipe, at))
 }
 
-// A plan that stops short has none, since its largest step may be the one that it never takes.
+// A plan that stops before it's off the old hop has none, since its largest step may be one that it
+// never takes.
 pub fn Changeover.largest_step(self, recipe: Recipe) -> Hundredths? {
-  if @short_of is not none { return none }
+  if not @allowances[..@plan.batches.size].has(0) { return none }
   var largest: Hundredths = 0
   for at in 0..@plan.batches.size { largest = max(largest, try @step(recipe, at)) }
   largest
@@ -101,11 +102,11 @@ pub fn Changeover.cost_per_liter(self, recipe: Recipe) -> Thousandths? {
   Thousandths.from_ratio((try @cost(recipe)).units, @packaged(recipe).units, :half_up)
 }
 
-// The pace whose largest step is smaller than any other's.
+// The pace whose largest step is smaller than any other's, provided that its stock holds out.
 pub fn gentlest(recipe: Recipe, options: [Changeover]) -> Pace? {
   least = try options.filter_map(option => option.largest_step(recipe)).min()
   best = options.filter(option => option.largest_step(recipe) == least)
-  if best.size == 1 { best[0].pace } else { none }
+  if best.size == 1 and best[0].short_of is none { best[0].pace } else { none }
 }
 
 // The shortest span over which a taper is at its gentlest.

@@ -36,6 +36,12 @@ test "a plan may use a lot's last gram, and stops before it would use more" {
   expect stopped.largest_step(pale) is none
 }
 
+test "a plan that runs out after the switch has a largest step, but isn't recommended" {
+  options = Pace.all.map(pace => toward(Lot { ..bold, stock: 5 }, pace))
+  expect options.map(option => option.largest_step(pale)) == [5, none, none]
+  expect gentlest(pale, options) is none
+}
+
 test "nothing is drawn from a stock that's unknown" {
   expect grams(toward(Lot { ..bold, stock: none }, :sudden), bold) == [0, 0]
 }

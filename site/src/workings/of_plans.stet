@@ -29,7 +29,7 @@ fn step_to(recipe: Recipe, option: Changeover, at: Size) -> Step {
 
 pub fn largest_step(recipe: Recipe, option: Changeover) -> Working {
   caveat = if option.short_of is not none {
-    " This plan stops short, so its largest step isn’t known."
+    " This plan stops short, so its largest step is only known if it’s off the old hop by then."
   } else {
     ""
   }
