@@ -1,5 +1,6 @@
 // How much of a replacement does the job of the house hop.
 import ./hops { Lot }
+import ./matching { brought, gram_of_each, house_per_gram, is_tested_for, per_gram }
 import ./recipe { Addition, HouseHop, Recipe, Stage }
 
 pub type Share = Int where 1 <= it <= 100
@@ -22,7 +23,7 @@ pub fn house_potency(hop: HouseHop, stage: Stage) -> Int {
 
 // The potency of the parts once they're mixed, in ten-thousandths.
 pub fn blend_potency(parts: [Part], stage: Stage) -> Int? {
-  claim (result is none) == parts.any(part => potency(part.lot, stage) is none)
+  claim (result is none) == parts.any(part => not is_tested_for(part.lot, stage))
   claim if result is some(total) { total == mixed_potency(parts, stage) }
 
   var total = 0
@@ -30,27 +31,17 @@ pub fn blend_potency(parts: [Part], stage: Stage) -> Int? {
   total
 }
 
-spec fn known_potency(lot: Lot, stage: Stage) -> Int { potency(lot, stage) else 0 }
-
 spec fn mixed_potency(parts: [Part], stage: Stage) -> Int {
-  parts.sum(part => part.share * known_potency(part.lot, stage))
-}
-
-spec fn gram_of_each(parts: [Part], stage: Stage) -> Int {
-  parts.sum(part => known_potency(part.lot, stage))
-}
-
-spec fn brought(doses: [Dose], stage: Stage) -> Int {
-  doses.sum(dose => dose.grams * known_potency(dose.lot, stage))
+  parts.sum(part => part.share * per_gram(part.lot, stage))
 }
 
 // Replaces one addition with a dose of each part, rounded up to a whole gram.
 pub fn match_addition(hop: HouseHop, addition: Addition, parts: [Part]) -> List<Dose>? {
   require not parts.is_empty()
-  spec wanted = addition.grams * house_potency(hop, addition.stage)
+  spec wanted = addition.grams * house_per_gram(hop, addition.stage)
 
   // No dose is guessed. It's unknown just when a lab figure that it needs is missing.
-  claim (result is none) == parts.any(part => potency(part.lot, addition.stage) is none)
+  claim (result is none) == parts.any(part => not is_tested_for(part.lot, addition.stage))
 
   // The doses bring what the house hop did, and are over by less than a gram of each lot.
   claim if result is some(doses) {
@@ -58,6 +49,18 @@ pub fn match_addition(hop: HouseHop, addition: Addition, parts: [Part]) -> List<
   }
 
   claim if result is some(doses) { doses.map(dose => dose.lot) == parts.map(part => part.lot) }
+  claim if result is some(doses) {
+    every dose in doses { dose.addition == addition }
+  }
+
+  // A blend is split by its shares. Against any other lot, none is over its share by a whole gram.
+  claim if result is some(doses) {
+    every i, part in parts {
+      every j, other in parts {
+        (doses[i].grams - 1) * other.share < doses[j].grams * part.share
+      }
+    }
+  }
 
   target = addition.grams * house_potency(hop, addition.stage)
   blended = try blend_potency(parts, addition.stage)
@@ -68,14 +71,12 @@ pub fn match_addition(hop: HouseHop, addition: Addition, parts: [Part]) -> List<
       <= brought(doses, addition.stage) * blended
         - target * mixed_potency(parts[..at], addition.stage)
       <= (blended - 1) * gram_of_each(parts[..at], addition.stage)
+    invariant doses.size == at and every i in 0..at {
+      0 <= doses[i].grams * blended - target * parts[i].share < blended
+    }
 
     grams = (target * part.share).ceil_div(blended)
-    proof scaled_rounding(
-      grams,
-      blended,
-      target * part.share,
-      known_potency(part.lot, addition.stage),
-    )
+    proof scaled_rounding(grams, blended, target * part.share, per_gram(part.lot, addition.stage))
     doses.push(Dose { lot: part.lot, addition, grams })
   }
 
