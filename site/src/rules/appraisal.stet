@@ -4,6 +4,7 @@ import ./aroma
 import ./dosing { Bill, Part, matched_bill }
 import ./figures { Figures }
 import ./hops { Lot, Tenths }
+import ./matching { can_be_dosed, is_on_target }
 import ./recipe { Recipe }
 import ./scale { Criterion, Scale }
 
@@ -29,7 +30,16 @@ pub type Appraisal {
   // While a dose is unknown, so is every figure.
   claim if @bill is none { @figures == Figures {} }
 
+// A column's batch matches this recipe, unless a lab figure that it needs is missing.
+pub spec fn Appraisal.is_dosed_for(self, recipe: Recipe) -> Bool {
+  parts = @candidate.parts
+  bill = @bill else return not can_be_dosed(recipe, parts)
+  can_be_dosed(recipe, parts) and is_on_target(recipe.hop, recipe.additions, parts, bill.doses)
+}
+
 pub fn Appraisal.new(recipe: Recipe, scale: Scale, take candidate: Candidate) -> Appraisal {
+  claim result.candidate == old candidate and result.is_dosed_for(recipe)
+
   bill = matched_bill(recipe, candidate.parts)
   found = if bill is some(known) { Figures.of(recipe, known) } else { Figures {} }
   Appraisal { candidate, bill, figures: found, scale }

@@ -31,6 +31,8 @@ fn Bench.candidates(self) -> List<Candidate> {
 
 // Every candidate, dosed and appraised. It's empty if the recipe gives nothing to measure by.
 pub fn Bench.field(self) -> List<Appraisal> {
+  claim every entry in result { entry.is_dosed_for(@recipe) }
+
   measure = Scale.of(@recipe) else return []
   @candidates().map(candidate => Appraisal(@recipe, measure, candidate))
 }

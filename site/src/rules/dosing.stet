@@ -1,6 +1,8 @@
 // How much of a replacement does the job of the house hop.
 import ./hops { Lot }
-import ./matching { brought, gram_of_each, house_per_gram, is_tested_for, per_gram }
+import ./matching {
+  brought, can_be_dosed, gram_of_each, house_per_gram, is_on_target, is_tested_for, per_gram,
+}
 import ./recipe { Addition, HouseHop, Recipe, Stage }
 
 pub type Share = Int where 1 <= it <= 100
@@ -106,9 +108,15 @@ pub fn house_bill(recipe: Recipe) -> Bill {
 // The whole recipe with the parts in place of the house hop, if every dose is known.
 pub fn matched_bill(recipe: Recipe, parts: [Part]) -> Bill? {
   require not parts.is_empty()
+  claim (result is not none) == can_be_dosed(recipe, parts)
+  claim if result is some(bill) {
+    is_on_target(recipe.hop, recipe.additions, parts, bill.doses)
+  }
 
   var doses = List<Dose>()
-  for addition in recipe.additions {
+  for at, addition in recipe.additions {
+    invariant is_on_target(recipe.hop, recipe.additions[..at], parts, doses)
+
     doses.append(try match_addition(recipe.hop, addition, parts))
   }
 

@@ -2,13 +2,19 @@
 // calls the dosing code or reads `is_kettle`, so a slip there can't change these too.
 import ./dosing { Dose, Part }
 import ./hops { Lot }
-import ./recipe { HouseHop, Stage }
+import ./recipe { Addition, HouseHop, Recipe, Stage }
 
 // The kettle is matched by alpha acid, and a dry hop by oil.
 pub spec fn is_tested_for(lot: Lot, stage: Stage) -> Bool {
   match stage {
     :boil | :whirlpool => lot.alpha is not none
     :dry_hop => lot.oil is not none
+  }
+}
+
+pub spec fn can_be_dosed(recipe: Recipe, parts: [Part]) -> Bool {
+  every addition in recipe.additions {
+    every part in parts { is_tested_for(part.lot, addition.stage) }
   }
 }
 
@@ -33,4 +39,42 @@ pub spec fn gram_of_each(parts: [Part], stage: Stage) -> Int {
 
 pub spec fn brought(doses: [Dose], stage: Stage) -> Int {
   doses.sum(dose => dose.grams * per_gram(dose.lot, stage))
+}
+
+// A batch is judged at each stage and time by itself, since alpha acid that's moved from one time
+// to another would change the bitterness. Only the stage and minutes of `time` are read.
+pub spec fn is_at(addition: Addition, time: Addition) -> Bool {
+  addition.stage == time.stage and addition.minutes == time.minutes
+}
+
+pub spec fn wanted_at(hop: HouseHop, additions: [Addition], time: Addition) -> Int {
+  additions.sum(it => if is_at(it, time) { it.grams * house_per_gram(hop, time.stage) } else { 0 })
+}
+
+pub spec fn brought_at(doses: [Dose], time: Addition) -> Int {
+  doses.sum(it => if is_at(it.addition, time) {
+    it.grams * per_gram(it.lot, time.stage)
+  } else {
+    0
+  })
+}
+
+// The most that rounding may add, if it adds up to `most` to one addition.
+pub spec fn leeway_at(additions: [Addition], time: Addition, most: Int) -> Int {
+  additions.sum(it => if is_at(it, time) { most } else { 0 })
+}
+
+// At every stage and time, the doses bring what the house hop did. They're over by less than a gram
+// of each part for each addition, so they bring nothing at a time that the recipe doesn't have.
+pub spec fn is_on_target(
+  hop: HouseHop,
+  additions: [Addition],
+  parts: [Part],
+  doses: [Dose],
+) -> Bool {
+  every time: Addition {
+    0
+      <= brought_at(doses, time) - wanted_at(hop, additions, time)
+      <= leeway_at(additions, time, gram_of_each(parts, time.stage) - 1)
+  }
 }

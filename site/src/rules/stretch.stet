@@ -3,6 +3,7 @@ import ./aroma { Profile }
 import ./dosing { Bill, Dose, Part, match_addition }
 import ./figures
 import ./hops { Hundredths, Lot, Thousandths, in_grams }
+import ./matching { can_be_dosed, is_on_target }
 import ./plan { Plan }
 import ./recipe { Addition, Recipe }
 
@@ -39,8 +40,15 @@ pub fn kept_grams(recipe: Recipe, addition: Addition, allowance: Int) -> Int {
 
 // A batch in which the parts make up the bitterness and oil that the allowance doesn't bring.
 fn topped_up(recipe: Recipe, parts: [Part], allowance: Int) -> Bill? {
+  claim (result is not none) == can_be_dosed(recipe, parts)
+  claim if result is some(batch) {
+    is_on_target(recipe.hop, recipe.additions, parts, batch.doses)
+  }
+
   var doses = List<Dose>()
-  for addition in recipe.additions {
+  for at, addition in recipe.additions {
+    invariant is_on_target(recipe.hop, recipe.additions[..at], parts, doses)
+
     kept = kept_grams(recipe, addition, allowance)
     doses.push(Dose { lot: recipe.hop.lot(), addition, grams: kept })
     doses.append(
@@ -57,6 +65,15 @@ pub data Changeover { key pace: Pace, allowances: List<Int>, plan: Plan, short_o
 
 // This is none if a dose is unknown.
 pub fn Changeover.of(recipe: Recipe, parts: [Part], pace: Pace, span: Span) -> Changeover? {
+  claim (result is not none) == can_be_dosed(recipe, parts)
+
+  // However much of the old hop a batch has, it matches the house beer.
+  claim if result is some(option) {
+    every batch in option.plan.batches {
+      is_on_target(recipe.hop, recipe.additions, parts, batch.doses)
+    }
+  }
+
   shares = allowances(pace, in_grams(recipe.hop.stock), recipe.total_grams(), span) + [0]
   var run = Plan([recipe.hop.lot()] + parts.map(part => part.lot))
   for allowance in shares {
