@@ -4,7 +4,7 @@ import ./aroma
 import ./dosing { Bill, Part, matched_bill }
 import ./figures { Figures }
 import ./hops { Lot, Tenths }
-import ./matching { can_be_dosed, is_on_target }
+import ./matching { can_be_dosed, is_matched }
 import ./recipe { Recipe }
 import ./scale { Criterion, Scale }
 
@@ -34,7 +34,7 @@ pub type Appraisal {
 pub spec fn Appraisal.is_dosed_for(self, recipe: Recipe) -> Bool {
   parts = @candidate.parts
   bill = @bill else return not can_be_dosed(recipe, parts)
-  can_be_dosed(recipe, parts) and is_on_target(recipe.hop, recipe.additions, parts, bill.doses)
+  can_be_dosed(recipe, parts) and is_matched(recipe, parts, bill.doses)
 }
 
 pub fn Appraisal.new(recipe: Recipe, scale: Scale, take candidate: Candidate) -> Appraisal {

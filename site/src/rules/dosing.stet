@@ -1,7 +1,8 @@
 // How much of a replacement does the job of the house hop.
 import ./hops { Lot }
 import ./matching {
-  brought, can_be_dosed, gram_of_each, house_per_gram, is_on_target, is_tested_for, per_gram,
+  brought, can_be_dosed, gram_of_each, house_per_gram, is_on_target, is_split_by_shares,
+  is_tested_for, names_each_once, per_gram,
 }
 import ./recipe { Addition, HouseHop, Recipe, Stage }
 
@@ -50,19 +51,9 @@ pub fn match_addition(hop: HouseHop, addition: Addition, parts: [Part]) -> List<
     0 <= brought(doses, addition.stage) - wanted < gram_of_each(parts, addition.stage)
   }
 
-  claim if result is some(doses) { doses.map(dose => dose.lot) == parts.map(part => part.lot) }
-  claim if result is some(doses) {
-    every dose in doses { dose.addition == addition }
-  }
-
-  // A blend is split by its shares. Against any other lot, none is over its share by a whole gram.
-  claim if result is some(doses) {
-    every i, part in parts {
-      every j, other in parts {
-        (doses[i].grams - 1) * other.share < doses[j].grams * part.share
-      }
-    }
-  }
+  // A blend is split by its shares.
+  claim if result is some(doses) { matching.is_one_of_each(addition, parts, doses) }
+  claim if result is some(doses) { matching.is_in_ratio(parts, doses) }
 
   target = addition.grams * house_potency(hop, addition.stage)
   blended = try blend_potency(parts, addition.stage)
@@ -109,15 +100,17 @@ pub fn house_bill(recipe: Recipe) -> Bill {
 pub fn matched_bill(recipe: Recipe, parts: [Part]) -> Bill? {
   require not parts.is_empty()
   claim (result is not none) == can_be_dosed(recipe, parts)
-  claim if result is some(bill) {
-    is_on_target(recipe.hop, recipe.additions, parts, bill.doses)
-  }
+  claim if result is some(bill) { matching.is_matched(recipe, parts, bill.doses) }
 
   var doses = List<Dose>()
   for at, addition in recipe.additions {
+    invariant matching.draws_only_on(parts, doses)
+    invariant if names_each_once(parts) { is_split_by_shares(recipe.additions[..at], parts, doses) }
     invariant is_on_target(recipe.hop, recipe.additions[..at], parts, doses)
 
-    doses.append(try match_addition(recipe.hop, addition, parts))
+    matched = try match_addition(recipe.hop, addition, parts)
+    proof matching.one_addition_is_split(addition, parts, matched)
+    doses.append(matched)
   }
 
   Bill { doses }

@@ -41,6 +41,9 @@ pub data HouseHop {
 pub const house_id = 0
 
 pub fn HouseHop.lot(self) -> Lot {
+  claim result.id == house_id and result.stock == @stock
+  claim result.alpha == @alpha and result.oil == @oil
+
   var lot = Lot {
     id: house_id,
     name: @name,

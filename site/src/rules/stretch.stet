@@ -3,9 +3,9 @@ import ./aroma { Profile }
 import ./dosing { Bill, Dose, Part, match_addition }
 import ./figures
 import ./hops { Hundredths, Lot, Thousandths, in_grams }
-import ./matching { can_be_dosed, is_on_target }
+import ./matching { are_replacements, can_be_dosed, is_on_target, is_split_by_shares }
 import ./plan { Plan }
-import ./recipe { Addition, Recipe }
+import ./recipe { Addition, HouseHop, Recipe }
 
 pub const shortest_span = 2
 pub const longest_span = 12
@@ -38,22 +38,32 @@ pub fn kept_grams(recipe: Recipe, addition: Addition, allowance: Int) -> Int {
   if allowance == 0 { 0 } else { addition.grams * allowance / recipe.total_grams() }
 }
 
+// With the old hop counted in, the doses match the house beer, and a blend keeps its shares.
+spec fn is_topped_up(hop: HouseHop, additions: [Addition], parts: [Part], doses: [Dose]) -> Bool {
+  is_on_target(hop, additions, parts, doses)
+    and if are_replacements(parts) { is_split_by_shares(additions, parts, doses) }
+}
+
 // A batch in which the parts make up the bitterness and oil that the allowance doesn't bring.
 fn topped_up(recipe: Recipe, parts: [Part], allowance: Int) -> Bill? {
   claim (result is not none) == can_be_dosed(recipe, parts)
   claim if result is some(batch) {
-    is_on_target(recipe.hop, recipe.additions, parts, batch.doses)
+    is_topped_up(recipe.hop, recipe.additions, parts, batch.doses)
   }
 
   var doses = List<Dose>()
   for at, addition in recipe.additions {
-    invariant is_on_target(recipe.hop, recipe.additions[..at], parts, doses)
+    invariant is_topped_up(recipe.hop, recipe.additions[..at], parts, doses)
 
     kept = kept_grams(recipe, addition, allowance)
     doses.push(Dose { lot: recipe.hop.lot(), addition, grams: kept })
-    doses.append(
-      try match_addition(recipe.hop, Addition { ..addition, grams: addition.grams - kept }, parts)
-    )
+    prove if are_replacements(parts) { is_split_by_shares(recipe.additions[..at], parts, doses) }
+    rest = Addition { ..addition, grams: addition.grams - kept }
+    matched = try match_addition(recipe.hop, rest, parts)
+    proof matching.one_addition_is_split(rest, parts, matched)
+    prove if are_replacements(parts) { is_split_by_shares([addition], parts, matched) }
+    proof matching.splits_add_up(recipe.additions, at, parts, doses, matched)
+    doses.append(matched)
   }
 
   Bill { doses: doses.filter(dose => dose.grams > 0) }
@@ -70,7 +80,7 @@ pub fn Changeover.of(recipe: Recipe, parts: [Part], pace: Pace, span: Span) -> C
   // However much of the old hop a batch has, it matches the house beer.
   claim if result is some(option) {
     every batch in option.plan.batches {
-      is_on_target(recipe.hop, recipe.additions, parts, batch.doses)
+      is_topped_up(recipe.hop, recipe.additions, parts, batch.doses)
     }
   }
 
