@@ -7,6 +7,7 @@ import ./hops { Lot, Tenths }
 import ./matching { can_be_dosed, is_matched }
 import ./recipe { Recipe }
 import ./scale { Criterion, Scale }
+import ./stock { has_stock_for }
 
 // A lot or a blend that might replace the house hop.
 pub data Candidate { key id: Int, name: Text, parts: List<Part> } where not parts.is_empty()
@@ -25,7 +26,7 @@ pub type Appraisal {
 }
   // It never promises more batches than there's stock for.
   claim if @figures.batches_covered is some(batches) {
-    @bill is some(bill) and figures.has_stock_for(bill, batches)
+    @bill is some(bill) and has_stock_for(bill, batches)
   }
   // While a dose is unknown, so is every figure.
   claim if @bill is none { @figures == Figures {} }

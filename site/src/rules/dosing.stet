@@ -5,6 +5,7 @@ import ./matching {
   is_tested_for, names_each_once, per_gram,
 }
 import ./recipe { Addition, HouseHop, Recipe, Stage }
+import ./stock
 
 pub type Share = Int where 1 <= it <= 100
 
@@ -85,6 +86,8 @@ proof fn scaled_rounding(quotient: Int, divisor: Int, dividend: Int, scale: Int)
 pub data Bill { doses: List<Dose> }
 
 pub fn Bill.grams_of(self, lot: Lot) -> Int {
+  claim result == stock.drawn(self, lot)
+
   @doses.sum(dose => if dose.lot.id == lot.id { dose.grams } else { 0 })
 }
 

@@ -5,6 +5,7 @@ import ./dosing { Bill }
 import ./estimates
 import ./hops { Hundredths, Lot, Thousandths, in_grams }
 import ./recipe { Recipe }
+import ./stock { has_stock_for }
 
 pub data Figures {
   aroma_difference: Hundredths? = none,
@@ -50,18 +51,15 @@ pub fn cost_per_liter(recipe: Recipe, bill: Bill) -> Thousandths? {
   Thousandths.from_ratio(cost.units, packaged(recipe, bill).units, :half_up)
 }
 
-// Whether every lot in a bill is known to have the stock for this many batches.
-pub spec fn has_stock_for(bill: Bill, batches: Int) -> Bool {
-  every dose in bill.doses {
-    dose.lot.stock is some(stock) and batches * bill.grams_of(dose.lot) <= in_grams(stock)
-  }
-}
-
 // The whole batches that can be brewed before any lot runs out.
 pub fn batches_covered(bill: Bill) -> Int? {
   claim if result is some(batches) {
     has_stock_for(bill, batches) and not has_stock_for(bill, batches + 1)
   }
+
+  // It's unknown only if a stock is, or if the batch has no hops to run out of.
+  claim (result is none)
+    == (bill.doses.any(dose => dose.lot.stock is none) or bill.doses.all(dose => dose.grams == 0))
 
   if bill.doses.any(dose => dose.lot.stock is none) { return none }
   bill.doses.filter_map(dose => batches_from(bill, dose.lot)).min()

@@ -1,6 +1,7 @@
 // A run of batches, which can't use more of any lot than exists.
 import ./dosing { Bill }
 import ./hops { Lot, in_grams }
+import ./stock { can_supply, drawn }
 
 // A stock that's unknown can't be drawn on.
 fn available(lot: Lot) -> Int { in_grams(lot.stock else 0) }
@@ -10,11 +11,15 @@ pub type Plan { pub readonly lots: List<Lot>, pub readonly batches: List<Bill> }
   claim every batch in @batches {
     every dose in batch.doses { @lots.has(dose.lot) }
   }
-  claim every lot in @lots { @batches.sum(batch => batch.grams_of(lot)) <= available(lot) }
+  claim every lot in @lots { can_supply(lot, @batches.sum(batch => drawn(batch, lot))) }
 
 pub fn Plan.new(take lots: List<Lot>) -> Plan { Plan { lots, batches: [] } }
 
-pub fn Plan.grams_used(self, lot: Lot) -> Int { @batches.sum(batch => batch.grams_of(lot)) }
+pub fn Plan.grams_used(self, lot: Lot) -> Int {
+  claim result == @batches.sum(batch => drawn(batch, lot))
+
+  @batches.sum(batch => batch.grams_of(lot))
+}
 
 pub data RunsOut { lot: Lot }
 
@@ -23,7 +28,7 @@ pub fn Plan.add(edit self, batch: Bill) {
 
   // A batch is refused only if it doesn't fit.
   claim succeeds == every lot in old @lots {
-    (old self).grams_used(lot) + batch.grams_of(lot) <= available(lot)
+    can_supply(lot, (old @batches).sum(earlier => drawn(earlier, lot)) + drawn(batch, lot))
   }
 
   claim @batches == if succeeds { old @batches + [batch] } else { old @batches }

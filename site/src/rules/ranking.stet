@@ -1,9 +1,9 @@
 // Who wins, for a given set of weights.
 import json { Json }
 import ./appraisal { Appraisal }
-import ./figures
 import ./hops { Tenths }
 import ./scale { Criterion }
+import ./stock { has_stock_for }
 
 pub const max_weight = 100
 
@@ -82,7 +82,7 @@ pub spec fn is_fit_to_win(entry: Appraisal, weights: Weights) -> Bool {
     weights.get(criterion) == 0 or entry.points(criterion) is not none
   }
 
-  is_tested and is_known and entry.bill is some(bill) and figures.has_stock_for(bill, 1)
+  is_tested and is_known and entry.bill is some(bill) and has_stock_for(bill, 1)
 }
 
 // The weighted average of the points. Ranks go by the total, which isn't rounded.

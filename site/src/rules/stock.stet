@@ -1,0 +1,22 @@
+// What it means to stay within a lot's stock, for the claims to judge by. Nothing here calls
+// `grams_of` or `in_grams`, so a slip in those can't change these too.
+import ./dosing { Bill }
+import ./hops { Lot }
+
+// The grams that a batch takes from a lot.
+pub spec fn drawn(bill: Bill, lot: Lot) -> Int {
+  bill.doses.filter(dose => dose.lot.id == lot.id).sum(dose => dose.grams)
+}
+
+// Stock is counted in hundredths of a kilo, and a gram is a thousandth of one. A stock that's
+// unknown can't be drawn on.
+pub spec fn can_supply(lot: Lot, grams: Int) -> Bool {
+  if lot.stock is some(kilos) { grams * 100 <= kilos.units * 1000 } else { grams <= 0 }
+}
+
+// Whether every lot in a bill is known to have the stock for this many batches.
+pub spec fn has_stock_for(bill: Bill, batches: Int) -> Bool {
+  every dose in bill.doses {
+    dose.lot.stock is not none and can_supply(dose.lot, batches * drawn(bill, dose.lot))
+  }
+}
