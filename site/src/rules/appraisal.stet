@@ -4,13 +4,14 @@ import ./aroma
 import ./dosing { Bill, Part, matched_bill }
 import ./figures { Figures }
 import ./hops { Lot, Tenths }
-import ./matching { can_be_dosed, is_matched }
+import ./matching { can_be_dosed, is_matched, names_each_once }
 import ./recipe { Recipe }
 import ./scale { Criterion, Scale }
 import ./stock { has_stock_for }
 
 // A lot or a blend that might replace the house hop.
-pub data Candidate { key id: Int, name: Text, parts: List<Part> } where not parts.is_empty()
+pub data Candidate { key id: Int, name: Text, parts: List<Part> }
+  where not parts.is_empty() and names_each_once(parts)
 
 pub fn Candidate.of(lot: Lot) -> Candidate {
   Candidate { id: lot.id, name: lot.name, parts: [Part { lot, share: 100 }] }

@@ -2,20 +2,67 @@
 import json { Json }
 import unicode
 import ./appraisal { Appraisal, Candidate }
-import ./blend { Blend, Ingredient, mixes, name_of }
+import ./blend { Blend, Ingredient, has_no_repeats, mixes, name_of }
 import ./dosing { Part }
-import ./hops { Lot }
-import ./recipe { Recipe }
+import ./hops { Lot, have_own_ids }
+import ./matching { are_replacements }
+import ./recipe { Recipe, house_id }
 import ./scale { Scale }
 
 // Lots and blends take their ids from the one counter, so an id also names a candidate.
-pub data Bench { recipe: Recipe, lots: List<Lot>, blends: List<Blend>, next_id: Int }
+pub type Bench {
+  pub recipe: Recipe,
+  pub readonly lots: List<Lot>,
+  pub readonly blends: List<Blend>,
+  pub readonly next_id: Int,
+}
+  // Stock is counted by id, so two lots that shared one would be taken for the same hops.
+  claim are_told_apart(@lots, @blends, @next_id)
+  // No blend names a lot twice.
+  claim every mix in @blends { has_no_repeats(mix.ingredients) }
+
 pub Bench is Json
+
+// No id is used twice, is the house hop's, or is one that the counter has yet to give out.
+fn are_told_apart(lots: [Lot], blends: [Blend], next_id: Int) -> Bool {
+  are_counted = house_id < next_id
+    and lots.all(lot => house_id < lot.id < next_id)
+    and blends.all(mix => house_id < mix.id < next_id)
+
+  are_counted and have_own_ids(lots) and every at, mix in blends {
+    lots.all(lot => lot.id != mix.id) and every earlier in 0..at { blends[earlier].id != mix.id }
+  }
+}
+
+pub fn Bench.new(
+  take recipe: Recipe,
+  take lots: List<Lot>,
+  take blends: List<Blend>,
+  next_id: Int,
+) -> Bench {
+  require are_told_apart(lots, blends, next_id)
+  require blends.all(mix => has_no_repeats(mix.ingredients))
+
+  Bench { recipe, lots, blends, next_id }
+}
 
 pub fn Bench.lot(self, id: Int) -> Lot? { @lots.first_where(lot => lot.id == id) }
 
-// This is none if the mix is empty, or one of its lots has gone.
+// This is none if the mix is empty, names a lot twice, or names one that has gone.
 fn Bench.blended(self, id: Int, mix: [Ingredient]) -> Candidate? {
+  claim (result is not none)
+    == (not mix.is_empty()
+      and has_no_repeats(mix)
+      and mix.all(it => @lots.any(lot => lot.id == it.lot_id)))
+
+  // A blend is dosed from the lots that it names, in the shares that it gives them.
+  claim if result is some(found) {
+    found.id == id and found.parts.size == mix.size and every at, part in found.parts {
+      @lots.has(part.lot) and part.lot.id == mix[at].lot_id and part.share == mix[at].share
+    }
+  }
+
+  if not has_no_repeats(mix) { return none }
   var parts = List<Part>()
   for ingredient in mix {
     parts.push(Part { lot: try @lot(ingredient.lot_id), share: ingredient.share })
@@ -26,12 +73,15 @@ fn Bench.blended(self, id: Int, mix: [Ingredient]) -> Candidate? {
 }
 
 fn Bench.candidates(self) -> List<Candidate> {
+  claim every candidate in result { are_replacements(candidate.parts) }
+
   @lots.map(lot => Candidate.of(lot)) + @blends.filter_map(mix => @blended(mix.id, mix.ingredients))
 }
 
 // Every candidate, dosed and appraised. It's empty if the recipe gives nothing to measure by.
 pub fn Bench.field(self) -> List<Appraisal> {
   claim every entry in result { entry.is_dosed_for(@recipe) }
+  claim every entry in result { are_replacements(entry.candidate.parts) }
 
   measure = Scale.of(@recipe) else return []
   @candidates().map(candidate => Appraisal(@recipe, measure, candidate))
@@ -72,7 +122,14 @@ pub fn Bench.remove(edit self, id: Int) {
   @blends.retain(mix => mix.id != id and not mix.has_lot(id))
 }
 
+pub fn Bench.remove_all(edit self) {
+  @lots.clear()
+  @blends.clear()
+}
+
 pub fn Bench.save_blend(edit self, take mix: Blend) {
+  require has_no_repeats(mix.ingredients)
+
   if @blends.find_where(other => other.id == mix.id) is some(at) {
     @blends[at] = mix
   } else {

@@ -8,6 +8,12 @@ pub data Ingredient { key lot_id: Int, share: Share }
 pub data Blend { key id: Int, ingredients: List<Ingredient> }
   where 2 <= ingredients.size <= max_lots and ingredients.sum(it => Int(it.share)) == 100
 
+pub fn has_no_repeats(mix: [Ingredient]) -> Bool {
+  every later in 0..mix.size {
+    every earlier in 0..later { mix[earlier].lot_id != mix[later].lot_id }
+  }
+}
+
 // Gives a name such as "Sunfleck 60 + Tidewater 40".
 pub fn name_of(parts: [Part]) -> Text {
   parts.map(part => "{part.lot.name} {part.share}").join(" + ")

@@ -45,7 +45,7 @@ pub fn example_bench() -> Bench {
     Ingredient { lot_id: 1, share: 40 },
     Ingredient { lot_id: 2, share: 60 },
   ]
-  Bench { recipe: towpath_pale, lots, blends: [Blend { id: 7, ingredients }], next_id: 8 }
+  Bench(towpath_pale, lots, [Blend { id: 7, ingredients }], next_id: 8)
 }
 
 fn lot(

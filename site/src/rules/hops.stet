@@ -46,4 +46,10 @@ pub fn Lot.rating(self, note: Note) -> Rating? { @ratings[Int(note)] }
 
 pub fn Lot.has_lab_figures(self) -> Bool { @alpha is not none and @oil is not none }
 
+pub fn have_own_ids(lots: [Lot]) -> Bool {
+  every later in 0..lots.size {
+    every earlier in 0..later { lots[earlier].id != lots[later].id }
+  }
+}
+
 pub fn in_grams(stock: Stock) -> Int { stock.units * 10 }

@@ -97,7 +97,7 @@ pub spec fn is_split_by_shares(additions: [Addition], parts: [Part], doses: [Dos
   }
 }
 
-pub spec fn names_each_once(parts: [Part]) -> Bool {
+pub fn names_each_once(parts: [Part]) -> Bool {
   every later in 0..parts.size {
     every earlier in 0..later { parts[earlier].lot.id != parts[later].lot.id }
   }

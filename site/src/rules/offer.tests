@@ -1,6 +1,6 @@
 import ./fixtures { bold, pale }
 
-const stocked = Bench { recipe: pale, lots: [bold], blends: [], next_id: 2 }
+const stocked = Bench(pale, [bold], [], next_id: 2)
 const wren = Lot { id: unsaved_id, name: "Wren", alpha: 12.4, oil: 1.8, stock: 1200.5, price: 31 }
 
 fn offer_in(text: Str) -> Offer { read_offer(text, stocked) }

@@ -1,6 +1,6 @@
 // A run of batches, which can't use more of any lot than exists.
 import ./dosing { Bill }
-import ./hops { Lot, in_grams }
+import ./hops { Lot, have_own_ids, in_grams }
 import ./stock { can_supply, drawn }
 
 // A stock that's unknown can't be drawn on.
@@ -8,12 +8,18 @@ fn available(lot: Lot) -> Int { in_grams(lot.stock else 0) }
 
 // Other files can't write these fields, so `add` is the only way for a batch to get in.
 pub type Plan { pub readonly lots: List<Lot>, pub readonly batches: List<Bill> }
+  // Grams are counted by id, so no two of its lots may share one.
+  claim have_own_ids(@lots)
   claim every batch in @batches {
     every dose in batch.doses { @lots.has(dose.lot) }
   }
   claim every lot in @lots { can_supply(lot, @batches.sum(batch => drawn(batch, lot))) }
 
-pub fn Plan.new(take lots: List<Lot>) -> Plan { Plan { lots, batches: [] } }
+pub fn Plan.new(take lots: List<Lot>) -> Plan {
+  require have_own_ids(lots)
+
+  Plan { lots, batches: [] }
+}
 
 pub fn Plan.grams_used(self, lot: Lot) -> Int {
   claim result == @batches.sum(batch => drawn(batch, lot))

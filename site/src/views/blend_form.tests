@@ -70,3 +70,10 @@ test "a blend can't be saved once another tab has removed one of its lots" {
   other.click("Remove")
   expect tab.is_disabled("Save blend")
 }
+
+test "a lot that's in the blend isn't offered again" {
+  tab = open_bench()
+  start_blend(tab, ["Bold"])
+  tab.type("Lots to blend", "ld")
+  expect tab.texts(css("[role=option]")) == ["Mild"]
+}

@@ -9,10 +9,7 @@ import ./paste { PasteButton }
 
 fn remove_all() {
   toasts.show("Removed every lot and blend. Undo, at the top, brings them back.")
-  store.change(it => {
-    it.lots.clear()
-    it.blends.clear()
-  })
+  store.change(it => it.remove_all())
 }
 
 pub view Lots() {

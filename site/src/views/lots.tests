@@ -90,3 +90,21 @@ test "the table sorts by the figure whose heading is pressed" {
     expect tab.texts(css(".lots .swatch")).first() == lowest
   }
 }
+
+test "two tabs that add a lot at the same time each keep theirs" {
+  tabs = [open_bench([bold]), test_tabs.open_tab("/")]
+  for at, tab in tabs {
+    tab.click("Lots")
+    tab.click("Add a lot")
+    tab.type("Name", "Fresh {at}")
+  }
+
+  for tab in tabs { tab.click("Save lot") }
+  for tab in tabs {
+    expect tab.texts(css(".lots .swatch")) == ["Bold", "Fresh 0", "Fresh 1"]
+  }
+
+  tabs[0].click("Edit Fresh 0")
+  tabs[0].click("Remove")
+  expect tabs[1].texts(css(".lots .swatch")) == ["Bold", "Fresh 1"]
+}

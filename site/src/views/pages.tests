@@ -15,7 +15,7 @@ pub const fifth_bold = Blend {
 // Opens the page with every weight at 10.
 pub fn open_bench(lots: [Lot] = [bold, mild], blends: [Blend] = []) -> BrowserTab {
   tab = open_tab("/")
-  tab.store(:local, "bench", json.encode(Bench { recipe: pale, lots, blends, next_id: 10 }))
+  tab.store(:local, "bench", json.encode(Bench(pale, lots, blends, next_id: 10)))
   tab.store(:local, "weights", json.encode(Weights { values: [10, 10, 10, 10] }))
   tab
 }
