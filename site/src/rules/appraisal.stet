@@ -7,7 +7,7 @@ import ./hops { Lot, Tenths }
 import ./matching { can_be_dosed, is_matched, names_each_once }
 import ./recipe { Recipe }
 import ./scale { Criterion, Scale }
-import ./stock { has_stock_for }
+import ./stock { covers_exactly }
 
 // A lot or a blend that might replace the house hop.
 pub data Candidate { key id: Int, name: Text, parts: List<Part> }
@@ -25,10 +25,8 @@ pub type Appraisal {
   pub readonly figures: Figures,
   pub readonly scale: Scale,
 }
-  // It never promises more batches than there's stock for.
-  claim if @figures.batches_covered is some(batches) {
-    @bill is some(bill) and has_stock_for(bill, batches)
-  }
+  // It promises just the batches that there's stock for.
+  claim if @bill is some(bill) { covers_exactly(bill, @figures.batches_covered) }
   // While a dose is unknown, so is every figure.
   claim if @bill is none { @figures == Figures {} }
 

@@ -5,7 +5,7 @@ import ./dosing { Bill }
 import ./estimates
 import ./hops { Hundredths, Lot, Thousandths, in_grams }
 import ./recipe { Recipe }
-import ./stock { has_stock_for }
+import ./stock { covers_exactly }
 
 pub data Figures {
   aroma_difference: Hundredths? = none,
@@ -53,13 +53,7 @@ pub fn cost_per_liter(recipe: Recipe, bill: Bill) -> Thousandths? {
 
 // The whole batches that can be brewed before any lot runs out.
 pub fn batches_covered(bill: Bill) -> Int? {
-  claim if result is some(batches) {
-    has_stock_for(bill, batches) and not has_stock_for(bill, batches + 1)
-  }
-
-  // It's unknown only if a stock is, or if the batch has no hops to run out of.
-  claim (result is none)
-    == (bill.doses.any(dose => dose.lot.stock is none) or bill.doses.all(dose => dose.grams == 0))
+  claim covers_exactly(bill, result)
 
   if bill.doses.any(dose => dose.lot.stock is none) { return none }
   bill.doses.filter_map(dose => batches_from(bill, dose.lot)).min()

@@ -16,6 +16,10 @@ pub Weights is Json
 pub fn Weights.get(self, criterion: Criterion) -> Weight { @values[Int(criterion)] }
 
 pub fn Weights.changed(self, criterion: Criterion, weight: Weight) -> Weights {
+  claim every other: Criterion {
+    result.get(other) == if other == criterion { weight } else { @get(other) }
+  }
+
   var values = @values
   values[Int(criterion)] = weight
   Weights { values }
@@ -63,7 +67,8 @@ pub fn obstacle(entry: Appraisal, weights: Weights) -> Obstacle? {
 
 // The sum of each weight times its points, or none for a candidate that isn't ranked.
 pub fn total(entry: Appraisal, weights: Weights) -> Tenths? {
-  claim if result is not none { is_fit_to_win(entry, weights) }
+  claim (result is not none) == is_fit_to_win(entry, weights)
+  claim if result is some(sum) { sum.units == weighted_points(entry, weights) }
 
   if obstacle(entry, weights) is not none { return none }
 
@@ -71,22 +76,36 @@ pub fn total(entry: Appraisal, weights: Weights) -> Tenths? {
   Criterion.all.sum(criterion => (entry.points(criterion) else 0) * weights.get(criterion))
 }
 
-// None of its lots lacks a lab figure, they have the stock for a batch, and no figure that counts
-// toward its score is unknown.
+// In tenths of a point.
+spec fn weighted_points(entry: Appraisal, weights: Weights) -> Int {
+  weights.values[0] * (entry.points(:aroma)?.units else 0)
+    + weights.values[1] * (entry.points(:loss)?.units else 0)
+    + weights.values[2] * (entry.points(:cost)?.units else 0)
+    + weights.values[3] * (entry.points(:supply)?.units else 0)
+}
+
+// None of its lots lacks a lab figure, and no figure that counts toward its score is unknown. It
+// has the stock for a batch, which has some hops in it and leaves some beer.
 pub spec fn is_fit_to_win(entry: Appraisal, weights: Weights) -> Bool {
   is_tested = every part in entry.candidate.parts {
     part.lot.alpha is not none and part.lot.oil is not none
   }
 
-  is_known = every criterion: Criterion {
+  bill = entry.bill else return false
+  makes_beer = bill.doses.any(dose => dose.grams > 0) and not entry.figures.is_all_lost
+  is_tested and makes_beer and has_stock_for(bill, 1) and every criterion: Criterion {
     weights.get(criterion) == 0 or entry.points(criterion) is not none
   }
-
-  is_tested and is_known and entry.bill is some(bill) and has_stock_for(bill, 1)
 }
 
 // The weighted average of the points. Ranks go by the total, which isn't rounded.
 pub fn score(entry: Appraisal, weights: Weights) -> Tenths? {
+  spec whole = weights.values.sum()
+  claim (result is not none) == (whole > 0 and is_fit_to_win(entry, weights))
+  claim if result is some(average) {
+    -whole <= 2 * (average.units * whole - weighted_points(entry, weights)) <= whole
+  }
+
   if weights.sum() <= 0 { return none }
   (try total(entry, weights)).div(weights.sum(), :half_up)
 }

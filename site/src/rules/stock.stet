@@ -20,3 +20,13 @@ pub spec fn has_stock_for(bill: Bill, batches: Int) -> Bool {
     dose.lot.stock is not none and can_supply(dose.lot, batches * drawn(bill, dose.lot))
   }
 }
+
+// There's stock for this many batches, and not for one more. The number is unknown only if a stock
+// is, or if the batch has no hops to run out of.
+pub spec fn covers_exactly(bill: Bill, covered: Int?) -> Bool {
+  if covered is some(batches) {
+    return has_stock_for(bill, batches) and not has_stock_for(bill, batches + 1)
+  }
+
+  bill.doses.any(dose => dose.lot.stock is none) or bill.doses.all(dose => dose.grams == 0)
+}
