@@ -29,6 +29,7 @@ pub type Appraisal {
   claim if @bill is some(bill) { covers_exactly(bill, @figures.batches_covered) }
   // While a dose is unknown, so is every figure.
   claim if @bill is none { @figures == Figures {} }
+  claim if @bill is some(bill) { @figures.guess_nothing(bill) }
 
 // A column's batch matches this recipe, unless a lab figure that it needs is missing.
 pub spec fn Appraisal.is_dosed_for(self, recipe: Recipe) -> Bool {

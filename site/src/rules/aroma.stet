@@ -49,6 +49,10 @@ pub fn strength(recipe: Recipe, bill: Bill, lot: Lot) -> Thousandths? {
 // Each level is the lots' ratings times their strengths. It's none if an oil figure or a rating
 // is missing, or if the recipe has no hops to compare with.
 pub fn profile(recipe: Recipe, bill: Bill) -> Profile? {
+  claim if result is not none and bill.has_one_lot_per_id() {
+    every dose in bill.doses { not dose.lot.ratings.has(none) }
+  }
+
   var sums = [0; 6]
   for lot in bill.lots() {
     loudness = try strength(recipe, bill, lot)

@@ -91,8 +91,21 @@ pub fn Bill.grams_of(self, lot: Lot) -> Int {
   @doses.sum(dose => if dose.lot.id == lot.id { dose.grams } else { 0 })
 }
 
+pub spec fn Bill.has_one_lot_per_id(self) -> Bool {
+  every dose in @doses {
+    every other in @doses { dose.lot.id != other.lot.id or dose.lot == other.lot }
+  }
+}
+
 // Each lot that the bill draws on, once.
-pub fn Bill.lots(self) -> List<Lot> { Map.of(@doses, dose => (dose.lot.id, dose.lot)).values() }
+pub fn Bill.lots(self) -> List<Lot> {
+  claim every lot in result { @doses.any(dose => dose.lot == lot) }
+  claim if @has_one_lot_per_id() {
+    every dose in @doses { result.has(dose.lot) }
+  }
+
+  Map.of(@doses, dose => (dose.lot.id, dose.lot)).values()
+}
 
 pub fn house_bill(recipe: Recipe) -> Bill {
   lot = recipe.hop.lot()
@@ -104,6 +117,7 @@ pub fn matched_bill(recipe: Recipe, parts: [Part]) -> Bill? {
   require not parts.is_empty()
   claim (result is not none) == can_be_dosed(recipe, parts)
   claim if result is some(bill) { matching.is_matched(recipe, parts, bill.doses) }
+  claim if result is some(bill) and names_each_once(parts) { bill.has_one_lot_per_id() }
 
   var doses = List<Dose>()
   for at, addition in recipe.additions {

@@ -15,7 +15,17 @@ pub data Figures {
   is_all_lost: Bool = false,
 }
 
+// No cost is given without every price, and no aroma difference without every rating.
+pub spec fn Figures.guess_nothing(self, bill: Bill) -> Bool {
+  is_priced = every dose in bill.doses { dose.lot.price is not none }
+  is_rated = every dose in bill.doses { not dose.lot.ratings.has(none) }
+  (is_priced or @cost_per_liter is none) and (is_rated or @aroma_difference is none)
+}
+
 pub fn Figures.of(recipe: Recipe, bill: Bill) -> Figures {
+  claim covers_exactly(bill, result.batches_covered)
+  claim if bill.has_one_lot_per_id() { result.guess_nothing(bill) }
+
   Figures {
     aroma_difference: aroma.profile(recipe, bill)?.difference(aroma.house_profile(recipe)),
     beer_lost: beer_lost(recipe, bill),
@@ -40,6 +50,10 @@ pub fn lot_cost(bill: Bill, lot: Lot) -> Hundredths? {
 }
 
 pub fn batch_cost(recipe: Recipe, bill: Bill) -> Hundredths? {
+  claim if bill.has_one_lot_per_id() {
+    (result is none) == bill.doses.any(dose => dose.lot.price is none)
+  }
+
   var total: Hundredths = recipe.other_costs
   for lot in bill.lots() { total += try lot_cost(bill, lot) }
   total
