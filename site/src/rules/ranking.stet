@@ -120,11 +120,13 @@ pub fn totals(field: [Appraisal], weights: Weights) -> List<Tenths?> {
   field.map(entry => total(entry, weights))
 }
 
-// The position of the candidate that beats all the others. In a tie, there's none.
+// The position of the candidate that beats all the others. There's none in a tie, or while every
+// weight is 0.
 pub fn winner(field: [Appraisal], weights: Weights) -> Size? {
   claim if result is some(at) { at < field.size and is_fit_to_win(field[at], weights) }
-  claim every at in 0..field.size { (result == at) == beats_the_rest(totals(field, weights), at) }
+  claim every at in 0..field.size { (result == at) == (weights.sum() > 0 and beats_the_rest(totals(field, weights), at)) }
 
+  if weights.sum() == 0 { return none }
   highest(totals(field, weights))
 }
 

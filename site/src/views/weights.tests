@@ -1,4 +1,5 @@
 import test_tabs { BrowserTab, css }
+import ../rules/fixtures { bold }
 import ./pages { column_names, fifth_bold, open_bench, row }
 
 with test_tabs
@@ -45,6 +46,16 @@ test "with no weight on anything, nobody is called the best" {
   for criterion in Criterion.all { tab.type("Weight on {criterion.noun}", "0") }
   expect tab.is_visible("Give some weight to at least one figure")
   expect row(tab, "Score") == ["The target", "–", "–"]
+}
+
+test "nor is a lone candidate marked as the winner while there's no weight" {
+  tab = open_bench([bold])
+  expect tab.texts(css(".winner .name")) == ["Bold"]
+  for criterion in Criterion.all { tab.type("Weight on {criterion.noun}", "0") }
+  expect tab.is_visible("Give some weight to at least one figure")
+  expect tab.count(css(".winner")) == 0
+  expect tab.attribute(css("[data-criterion=cost] .reading"), "data-tip")
+    == "Who wins: nobody at 0, Bold from 1 to 100"
 }
 
 fn doses_and_figures(tab: BrowserTab) -> List<Text> {
