@@ -117,6 +117,9 @@ pub fn standing(entry: Appraisal, weights: Weights) -> Text {
 }
 
 pub fn totals(field: [Appraisal], weights: Weights) -> List<Tenths?> {
+  claim result.size == field.size
+    and every at, entry in field { result[at] == total(entry, weights) }
+
   field.map(entry => total(entry, weights))
 }
 
@@ -124,7 +127,9 @@ pub fn totals(field: [Appraisal], weights: Weights) -> List<Tenths?> {
 // weight is 0.
 pub fn winner(field: [Appraisal], weights: Weights) -> Size? {
   claim if result is some(at) { at < field.size and is_fit_to_win(field[at], weights) }
-  claim every at in 0..field.size { (result == at) == (weights.sum() > 0 and beats_the_rest(totals(field, weights), at)) }
+  claim every at in 0..field.size {
+    (result == at) == (weights.sum() > 0 and beats_the_rest(totals(field, weights), at))
+  }
 
   if weights.sum() == 0 { return none }
   highest(totals(field, weights))
@@ -135,9 +140,18 @@ fn beats(mine: Tenths?, theirs: Tenths?) -> Bool {
   own > (theirs else return true)
 }
 
+// This says what `beats` should, so that the claims don't depend on it.
+pub spec fn is_ahead(mine: Tenths?, theirs: Tenths?) -> Bool {
+  match (mine, theirs) {
+    (some(own), some(other)) => own.units > other.units
+    (some(_), none) => true
+    (none, _) => false
+  }
+}
+
 spec fn beats_the_rest(scores: [Tenths?], at: Int) -> Bool {
   scores[at] is not none
-    and every other in 0..scores.size { other == at or beats(scores[at], scores[other]) }
+    and every other in 0..scores.size { other == at or is_ahead(scores[at], scores[other]) }
 }
 
 fn highest(scores: [Tenths?]) -> Size? {
@@ -169,15 +183,59 @@ pub data Place { key at: Size, rank: Int? }
 pub fn places(field: [Appraisal], weights: Weights) -> List<Place> {
   claim result.size == field.size
   claim every place in result {
-    place.at < field.size and (place.rank is none or is_fit_to_win(field[place.at], weights))
+    place.at < field.size and (place.rank is not none) == is_fit_to_win(field[place.at], weights)
   }
 
-  scores = totals(field, weights)
+  claim is_ranking_of(result, totals(field, weights))
+
+  in_order(totals(field, weights))
+}
+
+// Each candidate has one place, and is never after one that it's ahead of. Its rank counts those
+// that are ahead of it.
+pub spec fn is_ranking_of(order: [Place], scores: [Tenths?]) -> Bool {
+  if order.size != scores.size or order.any(place => place.at >= scores.size) { return false }
+  has_all = every at in 0..scores.size { order.any(place => place.at == at) }
+  is_in_order = every later, place in order {
+    every earlier in 0..later {
+      order[earlier].at != place.at and not is_ahead(scores[place.at], scores[order[earlier].at])
+    }
+  }
+
+  has_all and is_in_order and every place in order {
+    if place.rank is some(rank) {
+      scores[place.at] is not none and rank == 1 + count_ahead(scores, scores[place.at])
+    } else {
+      scores[place.at] is none
+    }
+  }
+}
+
+pub spec fn count_ahead(scores: [Tenths?], own: Tenths?) -> Int {
+  scores.count(other => is_ahead(other, own))
+}
+
+fn in_order(scores: [Tenths?]) -> List<Place> {
+  claim is_ranking_of(result, scores)
+
   var found = List<Place>()
   for at, own in scores {
     rank = own.map(_ => 1 + scores.count(other => beats(other, own)))
     found.push(Place { at, rank })
   }
 
+  prove every better in scores {
+    every worse in scores {
+      if is_ahead(better, worse) { count_ahead(scores, better) < count_ahead(scores, worse) }
+    }
+  } by {
+    fewer_are_ahead(scores, better, worse)
+  }
+
   found.sorted_by(place => place.rank else Int.max_value())
+}
+
+proof fn fewer_are_ahead(scores: [Tenths?], better: Tenths?, worse: Tenths?) {
+  require is_ahead(better, worse)
+  claim count_ahead(scores, better) + scores.count_of(better) <= count_ahead(scores, worse)
 }
