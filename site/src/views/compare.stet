@@ -1,5 +1,5 @@
 // The main screen: the verdict, and the columns behind it.
-import ../rules/ranking
+import ../rules/standings
 import ../store
 import ./blend_form { BlendButton }
 import ./matrix { Matrix }
@@ -31,13 +31,12 @@ fn verdict() -> Text {
     return "Check the recipe: it has no hops, or so many that they soak up the batch"
   }
 
-  if store.weights.sum() == 0 { return "Give some weight to at least one figure" }
-
-  leaders =
-    store.places.filter(place => place.rank == 1).map(place => store.field[place.at].candidate.name)
-  match leaders {
-    [] => "Nothing on offer can be ranked yet"
-    [leader] => "{leader} is the best fit"
-    else => "{leaders.join(" and ")} are tied"
+  match standings.verdict(store.field, store.weights) {
+    :no_weight => "Give some weight to at least one figure"
+    :none_ranked => "Nothing on offer can be ranked yet"
+    :best(at) => "{name_at(at)} is the best fit"
+    :tied(leaders) => "{leaders.map(at => name_at(at)).join(" and ")} are tied"
   }
 }
+
+fn name_at(at: Size) -> Text { store.field[at].candidate.name }

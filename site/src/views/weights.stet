@@ -2,6 +2,7 @@
 // runner-up would take over.
 import ../rules/ranking { Weight, max_weight }
 import ../rules/scale { Criterion }
+import ../rules/standings
 import ../rules/tipping
 import ../store
 import ./colors { hue }
@@ -12,7 +13,11 @@ pub view WeightPanel() {
 
   live ranked = store.places.filter(place => place.rank is not none).map(place => place.at)
   live asked_about = @ranked.first_where(at => store.field[at].candidate.id == @chosen)
-  live challenger = if @asked_about is none { @ranked.get(1) } else { @asked_about }
+  live challenger = if @asked_about is none {
+    standings.runner_up(store.field, store.weights)
+  } else {
+    @asked_about
+  }
 
   <section class="panel" aria-labelledby="weights-title">
     <header>
