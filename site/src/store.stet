@@ -6,6 +6,7 @@ import ./rules/bench { Bench }
 import ./rules/example { example_bench }
 import ./rules/ranking { Weight, Weights }
 import ./rules/scale { Criterion }
+import ./rules/standings
 
 var history = undo.History<Bench>.new(max_steps: 100)
 
@@ -17,13 +18,16 @@ pub live weights = @saved_weights.value
 pub live recipe = @bench.recipe
 pub live field = @bench.field()
 pub live places = ranking.places(@field, @weights)
-pub live winner = ranking.winner(@field, @weights)
+pub live columns = standings.columns(@field, @weights)
+pub live verdict = standings.verdict(@field, @weights)
 pub live is_example = @bench == example_bench()
 pub live is_unreadable = @saved_bench.is_unreadable
 pub live can_undo = @history.can_undo()
 pub live can_redo = @history.can_redo()
 
 pub fn set_weight(criterion: Criterion, weight: Weight) {
+  claim never uses change
+
   @saved_weights.change(it => it = it.changed(criterion, weight))
 }
 

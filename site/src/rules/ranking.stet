@@ -149,7 +149,7 @@ pub spec fn is_ahead(mine: Tenths?, theirs: Tenths?) -> Bool {
   }
 }
 
-spec fn beats_the_rest(scores: [Tenths?], at: Int) -> Bool {
+pub spec fn beats_the_rest(scores: [Tenths?], at: Int) -> Bool {
   scores[at] is not none
     and every other in 0..scores.size { other == at or is_ahead(scores[at], scores[other]) }
 }

@@ -1,7 +1,57 @@
-// What the page says of the ranking: its headline, and who the runner-up is.
+// What the page says of the ranking: its columns, its headline, and who the runner-up is.
 import ./appraisal { Appraisal }
-import ./ranking { Place, Weights, is_ahead, is_fit_to_win, is_ranking_of, places, totals, winner }
+import ./ranking {
+  Place, Weights, beats_the_rest, count_ahead, is_ahead, is_ranking_of, places, totals, winner,
+}
 import ./hops { Tenths }
+
+pub data Column { key id: Int, entry: Appraisal, rank: Int? = none, is_winner: Bool = false }
+
+// The candidates as they're drawn, with the best first.
+pub fn columns(field: [Appraisal], weights: Weights) -> List<Column> {
+  spec order = places(field, weights)
+  claim result.size == field.size and every at, column in result {
+    column.entry == field[order[at].at]
+      and column.rank == order[at].rank
+      and column.is_winner == (winner(field, weights) == order[at].at)
+  }
+
+  // Whatever the weights, the columns hold just what was appraised without them.
+  claim every column in result { field.has(column.entry) }
+  claim every entry in field { result.any(column => column.entry == entry) }
+
+  // The winner is drawn first, and is the only No. 1.
+  claim every at, column in result {
+    if column.is_winner {
+      at == 0 and every position, other in result { (other.rank == 1) == (position == 0) }
+    }
+  }
+
+  best = winner(field, weights)
+  if best is some(at) {
+    proof the_best_is_first(order, totals(field, weights), at)
+  }
+
+  places(field, weights).map(place => Column {
+    id: field[place.at].candidate.id,
+    entry: field[place.at],
+    rank: place.rank,
+    is_winner: best == place.at,
+  })
+}
+
+proof fn the_best_is_first(order: [Place], scores: [Tenths?], best: Int) {
+  require is_ranking_of(order, scores) and 0 <= best < scores.size and beats_the_rest(scores, best)
+  claim every at, place in order {
+    (place.at == best) == (at == 0) and (place.rank == 1) == (at == 0)
+  }
+
+  prove order[0].at == best
+  prove count_ahead(scores, scores[best]) == 0
+  prove every place in order {
+    place.at == best or count_ahead(scores, scores[place.at]) > 0
+  }
+}
 
 // A candidate is named by its position in the field.
 pub type Verdict = no_weight | none_ranked | best(Size) | tied(List<Size>)

@@ -7,13 +7,13 @@ import ../rules/appraisal { Appraisal }
 import ../rules/aroma
 import ../rules/bench { unsaved_id }
 import ../rules/blend { Blend, Ingredient, max_lots, search_step }
-import ../rules/ranking
 import ../rules/scale { Criterion }
 import ../rules/units
 import ../store
 import ./colors { hue }
 import ./figure { Known }
 import ./radar { Radar }
+import ./score { Standing }
 
 // The id of the blend that's open, and the mix as it stands.
 var opened: Int? = none
@@ -137,7 +137,7 @@ view Preview(entry: Appraisal) {
         <dd><Known text={units.figure(entry.figures, criterion, store.recipe.currency)}/></dd>
       }
       <dt>"Score"</dt>
-      <dd>{ranking.standing(entry, store.weights)}</dd>
+      <dd><Standing entry={entry}/></dd>
     </dl>
   </div>
 }

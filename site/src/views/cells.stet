@@ -2,14 +2,12 @@
 import ../rules/appraisal { Appraisal }
 import ../rules/dosing { Bill, match_addition }
 import ../rules/estimates
-import ../rules/ranking
-import ../rules/recipe { Addition, house_id }
+import ../rules/recipe { Addition }
 import ../rules/scale { Criterion }
 import ../rules/units
 import ../store
 import ../workings/of_doses
 import ../workings/of_figures
-import ../workings/of_scores
 import ../workings/working { Working }
 import ./figure { Figure, show_working }
 
@@ -22,23 +20,6 @@ fn explain(entry: Appraisal, title: Str, work_out: fn(Bill) -> Working) {
   }
 
   show_working(entry.candidate.name, shown)
-}
-
-pub view Score(entry: Appraisal) {
-  fn open() {
-    show_working(entry.candidate.name, of_scores.score(store.recipe, entry, store.weights))
-  }
-
-  if entry.candidate.id == house_id {
-    <small>"The target"</small>
-  } else {
-    is_ranked = ranking.obstacle(entry, store.weights) is none
-    <Figure
-      class={if is_ranked { "score" } else { "obstacle" }}
-      text={ranking.standing(entry, store.weights)}
-      on.click={open()}
-    />
-  }
 }
 
 pub view Weighed(entry: Appraisal, criterion: Criterion) {

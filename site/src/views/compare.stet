@@ -1,5 +1,4 @@
 // The main screen: the verdict, and the columns behind it.
-import ../rules/standings
 import ../store
 import ./blend_form { BlendButton }
 import ./matrix { Matrix }
@@ -31,7 +30,7 @@ fn verdict() -> Text {
     return "Check the recipe: it has no hops, or so many that they soak up the batch"
   }
 
-  match standings.verdict(store.field, store.weights) {
+  match store.verdict {
     :no_weight => "Give some weight to at least one figure"
     :none_ranked => "Nothing on offer can be ranked yet"
     :best(at) => "{name_at(at)} is the best fit"

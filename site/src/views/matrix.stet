@@ -3,9 +3,9 @@ import icons { Icon }
 import ../rules/appraisal { Appraisal, Candidate }
 import ../rules/aroma
 import ../rules/hops { Fact }
-import ../rules/ranking
 import ../rules/recipe { Addition, house_id }
 import ../rules/scale { Criterion }
+import ../rules/standings { Column }
 import ../rules/units
 import ../store
 import ./blend_form { open_blend }
@@ -14,25 +14,13 @@ import ./colors { hue }
 import ./figure { Figure, Known }
 import ./lot_form { open_lot }
 import ./radar { Radar }
-
-data Column { key id: Int, entry: Appraisal, rank: Int? = none, is_winner: Bool = false }
+import ./score { Score }
 
 live columns = list_columns()
 
 fn list_columns() -> List<Column> {
   house = store.bench.house() else return []
-  var found: List<Column> = [Column { id: house_id, entry: house }]
-  for place in store.places {
-    entry = store.field[place.at]
-    found.push(Column {
-      id: entry.candidate.id,
-      entry,
-      rank: place.rank,
-      is_winner: store.winner == place.at,
-    })
-  }
-
-  found
+  [Column { id: house_id, entry: house }] + store.columns
 }
 
 pub view Matrix() {
@@ -46,7 +34,7 @@ pub view Matrix() {
       </thead>
       <tbody class="weighed">
         <Row label="Score">
-          view cell(entry) { <cells.Score entry={entry}/> }
+          view cell(entry) { <Score entry={entry}/> }
         </Row>
         for criterion in Criterion.all {
           <Row label={criterion.label}>
