@@ -57,6 +57,17 @@ test "a tie is called a tie" {
   expect tab.is_visible("Mild and Twin are tied") and tab.count(css(".winner")) == 0
 }
 
+test "candidates that tie share a number, and the next one skips it" {
+  tab = open_bench([
+    Lot { ..bold, id: 5, name: "Untested", oil: none },
+    bold,
+    mild,
+    Lot { ..mild, id: 4, name: "Twin" },
+  ])
+  expect column_names(tab) == ["Old", "Mild", "Twin", "Bold", "Untested"]
+  expect tab.texts(css(".matrix .rank")) == ["House", "No. 1", "No. 1", "No. 3", "Not ranked"]
+}
+
 test "the aroma shape is drawn from the candidate's levels, over the house beer's" {
   tab = open_bench([bold])
 

@@ -1,5 +1,6 @@
 import test_tabs { BrowserTab, css }
-import ../rules/fixtures { bold }
+import ../rules/fixtures { bold, mild }
+import ../rules/hops { Lot }
 import ./pages { column_names, fifth_bold, open_bench, row }
 
 with test_tabs
@@ -60,8 +61,10 @@ test "nor is a lone candidate marked as the winner while there's no weight" {
 
 fn doses_and_figures(tab: BrowserTab) -> List<Text> {
   var cells = List<Text>()
-  for label in ["Boil 60 min", "Whirlpool 20 min", "Dry hop", "Beer lost", "Cost per liter"] {
-    for at, name in column_names(tab) { cells.push("{name} {label} {row(tab, label)[at]}") }
+  names = column_names(tab)
+  for label in tab.texts(css(".matrix th[scope=row]")) {
+    if label == "Score" { continue }
+    for at, cell in row(tab, label) { cells.push("{names[at]} {label} {cell}") }
   }
 
   cells.sorted()
@@ -76,4 +79,69 @@ test "weights reorder the columns, and each keeps its doses and figures" {
     tab.type("Weight on {criterion.noun}", "77")
     expect doses_and_figures(tab) == before
   }
+}
+
+// These two are ranked only while the figure that they lack has no weight.
+const unpriced = Lot { ..mild, id: 4, name: "Unpriced", alpha: 8, stock: 90, price: none }
+const unrated = Lot { ..bold, id: 5, name: "Unrated", oil: 5, stock: 70, ratings: [none; 6] }
+
+// Takes each weight to 0 in turn and then to 100, with the number of candidates that are left out.
+const moves: List<(Text, Int, Int)> = [
+  ("cost", 0, 1),
+  ("aroma", 0, 0),
+  ("batches", 0, 0),
+  ("beer lost", 0, 0),
+  ("aroma", 100, 1),
+  ("batches", 100, 1),
+  ("cost", 100, 2),
+  ("beer lost", 100, 2),
+]
+
+test "a weight of 0 changes who is ranked, and no dose or figure" {
+  tab = open_bench([bold, mild, unpriced, unrated], [fifth_bold])
+  before = doses_and_figures(tab)
+  expect before.size == 6 * 13 and before.has("Unpriced Batches covered 7")
+  for (noun, weight, left_out) in moves {
+    tab.type("Weight on {noun}", "{weight}")
+    expect tab.count(css(".rank", text: "Not ranked")) == left_out
+    expect doses_and_figures(tab) == before
+  }
+
+  expect tab.is_disabled("Undo")
+}
+
+// The span, every plan's totals and every plan's batches.
+fn stretch_plans(tab: BrowserTab) -> List<Text> {
+  tab.click("Stretch")
+  var shown = tab.texts(css(".choices .span, .plan dt, .plan dd, .shortfall"))
+  for pace in ["Old stock first", "Even split", "Taper"] {
+    tab.click("Show batches for {pace}")
+    shown += tab.texts(css(".batches td"))
+  }
+
+  tab.click("Compare")
+  shown
+}
+
+test "no weight changes the stretch plans for a chosen candidate" {
+  set_time_limit(120s)
+  tab = open_bench([bold, mild, unpriced, unrated], [fifth_bold])
+  (name, last_batch) = each(("Bold 20 + Mild 80", "1,750 g"), ("Unpriced", "11,750 g"))
+  tab.click("Stretch")
+  tab.type("Changing to", name)
+  before = stretch_plans(tab)
+  expect before.has(last_batch)
+  for (noun, weight, _) in moves {
+    tab.type("Weight on {noun}", "{weight}")
+    expect stretch_plans(tab) == before
+  }
+}
+
+test "the runner-up isn't promised a win at 0, if a candidate that's ranked only there takes it" {
+  // Without Unrated, Bold wins once aroma is at 0.
+  tab = open_bench([bold, mild, unrated])
+  tab.type("Weight on batches", "11")
+  expect tab.attribute(css("[data-criterion=aroma] .reading"), "data-tip")
+    == "Who wins: Unrated at 0, Mild from 1 to 100"
+  expect tab.texts(css(".tip"))[0] == "Bold can’t win by this weight alone."
 }
