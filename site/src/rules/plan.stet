@@ -37,6 +37,12 @@ pub fn Plan.add(edit self, batch: Bill) {
     can_supply(lot, (old @batches).sum(earlier => drawn(earlier, lot)) + drawn(batch, lot))
   }
 
+  claim if fails RunsOut { lot } {
+    @lots.has(lot)
+      and not can_supply(lot, @batches.sum(earlier => drawn(earlier, lot)) + drawn(batch, lot))
+  }
+
+  claim @lots == old @lots
   claim @batches == if succeeds { old @batches + [batch] } else { old @batches }
 
   for lot in @lots {

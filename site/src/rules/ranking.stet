@@ -98,6 +98,17 @@ pub spec fn is_fit_to_win(entry: Appraisal, weights: Weights) -> Bool {
   }
 }
 
+// No choice of weights puts a candidate ahead of one that's at least as good in every way.
+pub proof fn the_worse_is_never_ahead(better: Appraisal, worse: Appraisal, weights: Weights) {
+  require every criterion: Criterion {
+    not is_ahead(worse.points(criterion), better.points(criterion))
+  }
+
+  claim if total(better, weights) returns some(high) and total(worse, weights) returns some(low) {
+    low <= high
+  }
+}
+
 // The weighted average of the points. Ranks go by the total, which isn't rounded.
 pub fn score(entry: Appraisal, weights: Weights) -> Tenths? {
   spec whole = weights.values.sum()

@@ -84,6 +84,13 @@ pub fn Changeover.of(recipe: Recipe, parts: [Part], pace: Pace, span: Span) -> C
     }
   }
 
+  // It's held to the stock of these very lots, and has every batch unless it names one that ran
+  // out.
+  claim if result is some(option) {
+    option.plan.lots == [recipe.hop.lot()] + parts.map(part => part.lot)
+      and (option.short_of is none) == (option.plan.batches.size == span + 1)
+  }
+
   shares = allowances(pace, in_grams(recipe.hop.stock), recipe.total_grams(), span) + [0]
   var run = Plan([recipe.hop.lot()] + parts.map(part => part.lot))
   for allowance in shares {

@@ -43,6 +43,18 @@ pub fn tipping_weight(winners: [Size?], current: Weight, challenger: Size) -> We
 pub data Reign { key first: Int, last: Int, winner: Size? }
 
 pub fn reigns(winners: [Size?]) -> List<Reign> {
+  claim every reign in result {
+    0 <= reign.first <= reign.last < winners.size
+      and every weight in reign.first..=reign.last { winners[weight] == reign.winner }
+  }
+
+  // The runs follow one another, from the first weight to the last.
+  claim every at, reign in result {
+    reign.first == if at == 0 { 0 } else { result[at - 1].last + 1 }
+  }
+
+  claim (result.last()?.last else -1) == winners.size - 1
+
   var found = List<Reign>()
   for weight, leader in winners {
     if edit found.last() is some(reign) and reign.winner == leader {
