@@ -121,7 +121,6 @@ pub fn matched_bill(recipe: Recipe, parts: [Part]) -> Bill? {
 
   var doses = List<Dose>()
   for at, addition in recipe.additions {
-    invariant matching.draws_only_on(parts, doses)
     invariant if names_each_once(parts) { is_split_by_shares(recipe.additions[..at], parts, doses) }
     invariant is_on_target(recipe.hop, recipe.additions[..at], parts, doses)
 

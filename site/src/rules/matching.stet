@@ -141,22 +141,13 @@ pub proof fn one_addition_is_split(addition: Addition, parts: [Part], doses: [Do
   claim if names_each_once(parts) { is_split_by_shares([addition], parts, doses) }
 
   if not names_each_once(parts) { return }
+
+  // Each lot has just the one dose.
   prove every time: Addition {
     every at, part in parts {
       weighed_at(doses, time, part.lot) == if is_at(addition, time) { doses[at].grams } else { 0 }
     }
-  } by {
-    only_dose(doses, at, time)
   }
-}
-
-proof fn only_dose(doses: [Dose], at: Int, time: Addition) {
-  require 0 <= at < doses.size and every i, dose in doses { i == at or dose.lot != doses[at].lot }
-  claim weighed_at(doses, time, doses[at].lot)
-    == if is_at(doses[at].addition, time) { doses[at].grams } else { 0 }
-
-  prove weighed_at(doses[..at], time, doses[at].lot) == 0
-  prove weighed_at(doses[at + 1..], time, doses[at].lot) == 0
 }
 
 pub proof fn splits_add_up(

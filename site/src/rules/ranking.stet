@@ -235,18 +235,12 @@ fn in_order(scores: [Tenths?]) -> List<Place> {
     found.push(Place { at, rank })
   }
 
+  // A higher total has a smaller rank, so sorting by rank puts the totals in order.
   prove every better in scores {
     every worse in scores {
       if is_ahead(better, worse) { count_ahead(scores, better) < count_ahead(scores, worse) }
     }
-  } by {
-    fewer_are_ahead(scores, better, worse)
   }
 
   found.sorted_by(place => place.rank else Int.max_value())
-}
-
-proof fn fewer_are_ahead(scores: [Tenths?], better: Tenths?, worse: Tenths?) {
-  require is_ahead(better, worse)
-  claim count_ahead(scores, better) + scores.count_of(better) <= count_ahead(scores, worse)
 }

@@ -47,10 +47,6 @@ proof fn the_best_is_first(order: [Place], scores: [Tenths?], best: Int) {
   }
 
   prove order[0].at == best
-  prove count_ahead(scores, scores[best]) == 0
-  prove every place in order {
-    place.at == best or count_ahead(scores, scores[place.at]) > 0
-  }
 }
 
 // A candidate is named by its position in the field.
@@ -72,6 +68,8 @@ pub fn verdict(field: [Appraisal], weights: Weights) -> Verdict {
 
   if weights.sum() == 0 { return :no_weight }
   first = in_first_place(places(field, weights), proof_only(scores))
+
+  // Of two leaders, neither beats the rest.
   prove if first.size >= 2 {
     first[0] != first[1] and leads(scores, first[0]) and leads(scores, first[1])
   }

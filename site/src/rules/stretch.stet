@@ -57,6 +57,8 @@ fn topped_up(recipe: Recipe, parts: [Part], allowance: Int) -> Bill? {
 
     kept = kept_grams(recipe, addition, allowance)
     doses.push(Dose { lot: recipe.hop.lot(), addition, grams: kept })
+
+    // The old hop isn't one of the parts, so it leaves their split alone.
     prove if are_replacements(parts) { is_split_by_shares(recipe.additions[..at], parts, doses) }
     rest = Addition { ..addition, grams: addition.grams - kept }
     matched = try match_addition(recipe.hop, rest, parts)
