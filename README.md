@@ -18,23 +18,41 @@ It's written in Stet, whose pages are experimental. It has only been tried in Ch
 
 ## The rules that it keeps
 
-**Doses match the house beer.** It's proved that an addition's doses bring at least the alpha acid or oil that the house hop did, and are over by less than a gram of each lot. That the kettle goes by alpha acid and the dry hop by oil, that a blend is split by its shares, and that the additions are put together into a batch correctly, are only tested.
+The proofs are about the code in rules/, and cover calls that return. None says what the page draws, so page tests read that back.
 
-**Weights change rankings only.** The code for doses, figures and plans is never given the weights, which are saved apart from the recipe and the lots. There's no claim for this. A page test moves every weight and reads the doses back.
+**Doses match the house beer.**
+- Proved, for one addition, for each column's batch and for each stretch batch with its old hop counted in: at every stage and time, the doses bring at least the alpha acid (in the kettle) or the oil (in a dry hop) that the house hop did. They're over by less than a gram of each replacement lot for each addition. A blend's lots are in the ratio of their shares, to within a gram for each addition.
+- Only tested: the IBUs and milliliters that are worked out from those doses, and how much old hop each pace gives a batch.
 
-**No plan uses more of a lot than exists.** It's proved that a stretch plan's batches together stay within every lot's stock, the old hop's included, and that a batch is refused only if it doesn't fit. An unknown stock can't be drawn on. That a batch names only its plan's lots is checked on every call. It's also proved that when "batches covered" gives a number, there's stock for that many and not for one more. These proofs share two helpers with the code, which are only tested: adding up a lot's grams in one batch, and turning kilos into grams.
+**Weights change rankings only.**
+- Proved: whatever the weights, the columns are just the candidates that were appraised without them, with the same doses and figures.
+- Checked by the compiler: only the store, the sliders and the score can read the weights (package.stet), and setting one never calls the function that edits the bench.
+- Only tested: that the store passes the doses on untouched. Page tests take each weight to 0 and to 100, and read back every row but the score, and all three stretch plans.
 
-**A missing lab figure is shown as unknown, and never helps a candidate win.** It's proved that a dose is unknown just when a lab figure that it needs is missing. It's also proved that a candidate has no rank and can't be the winner if any of its lots lacks alpha acid or oil, if it hasn't the stock for one batch, or if its points are unknown for a figure that has any weight. That a missing price or rating leaves those points unknown is only tested, and so is the wider rule that hiding any one figure never makes a winner of a candidate that has that lot in it.
+**No plan uses more of a lot than exists.**
+- Proved: a stretch plan's batches together stay within every lot's stock, the old hop's included, and an unknown stock isn't drawn on. A batch is refused only if it doesn't fit, and a plan has all its batches unless it names a lot as short. When "batches covered" gives a number, there's stock for that many and not for one more. It's unknown only if a dose or a stock is, or if the batch has no hops.
+- Proved, since stock is counted by id: no edit gives two lots or blends the same id, gives one the house hop's, or saves a blend that names a lot twice.
+- Checked at run time: that a saved bench keeps those rules as it's read, or else the page says that it can't be read. Also that a blend which is offered for saving has no repeats, that a plan's lots have their own ids, and that a batch names only its plan's lots.
+- Only tested: that it's never the old hop that runs out.
 
-**The runner-up's weight is right.** It's proved that the winner is the candidate whose total beats every other's, that a challenger wins at the weight found for it, that no nearer weight would do, and that none is found only if there's none from 0 to 100. Working out the totals, numbering the ranks and the headline that's drawn from them are only tested.
+**A missing lab figure is shown as unknown, and never helps a candidate win.**
+- Proved: a dose is unknown just when a lab figure that it needs is missing. A column has no cost if a lot in its batch lacks a price, and no aroma difference if one lacks a rating. Points are unknown just when their figure is. A candidate is ranked just when all its lots have alpha acid and oil, it has the stock for one batch, that batch has hops and leaves some beer, and no figure that has any weight is unknown. Only a ranked candidate can win.
+- Only tested: working out whether any beer is left, that aroma and cost are known when all that they need is, and that hiding any one figure never makes a winner of a candidate that has that lot in it.
 
-The rest is only tested: the aroma, loss and cost figures, the written arithmetic, the three paces, reading a paste, saving, Undo, and all that the page draws.
+**The ranking and the runner-up's weight are right.**
+- Proved, of the scores: a total is the weighted sum of the points, and a score is their weighted average to the nearest tenth. Of two ranked candidates, one that has at least the other's points on every figure is never behind it.
+- Proved, of the order: the columns go from the highest total down, with the unranked last, and a rank is one more than the number of candidates ahead. The winner is the one whose total beats every other's, and there's none while every weight is 0. It comes first and is the only No. 1. The headline's verdict is "best" for the winner alone, and a tie lists all the leaders. There's a runner-up whenever two are ranked, and while there's any weight, nobody but the winner is ahead of it.
+- Proved, of the sliders: a challenger wins at the weight that's found for it, no nearer weight would do, and none is found only if there's none from 0 to 100. A track's runs cover it, and each has the one winner throughout.
+- Only tested: turning figures into points, beyond that the formula for aroma, loss and cost stays from 0 to 100 and never gives a worse figure more.
+
+The rest is only tested: the aroma, loss and cost figures, which are compared with a plain model on generated recipes; that every lot and blend gets a column; the written arithmetic; reading a paste; saving; and Undo.
 
 ## Where the brief was silent
 
 - The recipe lists only the additions of the hop that's short, so its IBUs and losses leave out any other hops. That hop's own figures can't be left blank.
 - A candidate with a gap is left unranked, and not scored as zero. A zero could cost the better of two blends more than the worse, and hand the worse one the win.
 - Points are measured against the house beer, so adding a lot never reorders the others. Candidates that tie share a rank.
+- Until you choose a candidate on the Stretch screen, it shows the best one that can be dosed. So a weight can change whose plans you see there, but not what's in them.
 - A blend has 2 to 4 of the lots on offer, in whole percents. The old hop is mixed in on the Stretch screen alone. Removing a lot removes its blends.
 - Pasting a name that's already there updates that lot. A blank cell makes its figure unknown, and a column that's absent leaves it alone. A row with a doubtful cell, such as a range or a weight in pounds, is left out and reported.
 - The currency is only a sign, and nothing is converted.
@@ -42,7 +60,7 @@ The rest is only tested: the aroma, loss and cost figures, the written arithmeti
 
 ## The code
 
-In site/src, rules/ has the brewing and the claims, workings/ writes out the arithmetic, store.stet has what's saved, and views/ draws it.
+In site/src, rules/ has the brewing and the claims, workings/ writes out the arithmetic, store.stet has what's saved, and views/ draws it. The claims judge doses and stock by rules/matching.stet and rules/stock.stet. Those repeat some of the code's arithmetic on purpose, so don't merge them with it.
 
 It uses Stet's look, data_table, dialog, tabs, toasts, tooltips, MultiSelect, undo and icons. These parts were left:
 
