@@ -58,3 +58,9 @@ test "any lot's figures read back as they were written" (given: Lot) {
 }
 
 test "no text makes the reader panic" (text: Text) { _ = offer_in(text) }
+
+test "a heading's unit counts even when it's only a sign" {
+  offer = offer_in("Lot,α/β,Alpha,Stock (#),Price (€/kg)\nWren,2.5,12.4,100,31")
+  expect offer.lots == [Lot { id: unsaved_id, name: "Wren", alpha: 12.4 }]
+  expect offer.problems.size == 3
+}
