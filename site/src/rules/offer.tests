@@ -1,4 +1,5 @@
 import ./fixtures { bold, pale }
+import ./recipe { Currency, Recipe }
 
 const stocked = Bench(pale, [bold], [], next_id: 2)
 const wren = Lot { id: unsaved_id, name: "Wren", alpha: 12.4, oil: 1.8, stock: 1200.5, price: 31 }
@@ -63,4 +64,19 @@ test "a heading's unit counts even when it's only a sign" {
   offer = offer_in("Lot,α/β,Alpha,Stock (#),Price (€/kg)\nWren,2.5,12.4,100,31")
   expect offer.lots == [Lot { id: unsaved_id, name: "Wren", alpha: 12.4 }]
   expect offer.problems.size == 3
+}
+
+test "a figure's column is read just when its heading has the page's own unit, or none" {
+  currency = Currency.all[each(0..3)]
+  (open, close) = each((" (", ")"), (" – ", ""), ("* [", "]"))
+  bench = Bench(Recipe { ..pale, currency }, [], [], next_id: 1)
+  units = ["", "%", "kg", "$", "€", "£", "¥", "¢", "#", "‰", "lb", "фунт", "斤"]
+  for (word, own) in [("Alpha", "%"), ("Oil", "%"), ("Stock", "kg"), ("Price", currency.sign)] {
+    accepted = units.filter(unit => {
+      offer = read_offer("Lot #\tCitrus\t{word}{open}{unit}{close}\nWren\t\t5", bench)
+      offer.lots != [Lot { id: unsaved_id, name: "Wren" }]
+    })
+
+    expect accepted == units.filter(it => it == "" or it == own or (word, it) == ("Price", "kg"))
+  }
 }
