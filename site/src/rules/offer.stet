@@ -4,7 +4,8 @@ import csv
 import unicode
 import ./bench { Bench, unsaved_id }
 import ./hops { Fact, Lot, Note }
-import ./offer_cells { BadCell, Column, column_headed, fill }
+import ./offer_cells { BadCell, Column, column_headed, fill, has_foreign_sign }
+import ./recipe { Currency }
 
 // A lot that's already on the bench has its id here, and keeps any figure that has no column.
 pub data Offer { lots: List<Lot> = [], problems: List<Text> = [] }
@@ -28,7 +29,7 @@ pub fn read_offer(text: Str, bench: Bench) -> Offer {
     cells = rows.row.map(cell => Text(unicode.trim(cell)))
     if cells.all(cell => cell.is_empty()) { continue }
     if cells.count(cell => column_headed(cell) is not none) >= 2 {
-      headings = offer.read_headings(cells)
+      headings = offer.read_headings(cells, bench.recipe.currency)
     } else {
       offer.add_row(cells, (copy headings) else usual_layout(cells.size), bench) catch e {
         offer.problems.push("Line {rows.line} is left out: {e.reason}.")
@@ -47,12 +48,13 @@ fn usual_layout(cell_count: Size) -> Layout {
   layout[..min(cell_count, layout.size)]
 }
 
-fn Offer.read_headings(edit self, cells: [Text]) -> Layout {
+fn Offer.read_headings(edit self, cells: [Text], currency: Currency) -> Layout {
   has_names = cells.any(heading => column_headed(heading) == Column.name)
   var layout: Layout = []
   for at, heading in cells {
     var column = column_headed(heading)
     if at == 0 and column is none and not has_names { column = Column.name }
+    if column is some(:fact(fact)) and has_foreign_sign(heading, fact, currency) { column = none }
     if column != Column.name and layout.has(column) { column = none }
     if column is none and not heading.is_empty() {
       @problems.push("Column {at + 1}, “{heading}”, is ignored.")

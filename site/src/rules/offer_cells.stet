@@ -5,12 +5,12 @@ import ./recipe { Currency }
 
 pub type Column = name | fact(Fact) | rating(Note)
 
-// A heading may carry the unit that the page uses. One with another unit, such as "Stock (lb)",
-// isn't recognized, so that pounds are never taken for kilos.
+// The column that a heading's words name. They may include the unit that the page uses. One with
+// another unit, such as "Stock (lb)", isn't recognized, so that pounds are never taken for kilos.
 pub fn column_headed(heading: Str) -> Column? {
   var letters = ""
   for char in unicode.lower(heading).chars {
-    if char is 'a'..='z' | '0'..='9' | 'α' { letters.push_char(char) }
+    if is_in_a_word(char) { letters.push_char(char) }
   }
 
   for note in Note.all {
@@ -25,6 +25,23 @@ pub fn column_headed(heading: Str) -> Column? {
     "stock" | "stockkg" | "available" | "availablekg" | "qty" | "qtykg" => Column.fact(:stock)
     "price" | "pricekg" | "priceperkg" | "priceperkilo" | "costkg" => Column.fact(:price)
     else => none
+  }
+}
+
+fn is_in_a_word(char: Char) -> Bool { char is 'a'..='z' | '0'..='9' | 'α' }
+
+// A unit may also be a sign, as in "Price (€)", or in "Stock (#)" for pounds.
+pub fn has_foreign_sign(heading: Str, fact: Fact, currency: Currency) -> Bool {
+  var signs = ""
+  for char in unicode.lower(heading).chars {
+    if not is_in_a_word(char) and not "()[]/.,:*_-–—".contains("{char}") { signs.push_char(char) }
+  }
+
+  sign = unicode.trim(signs)
+  not sign.is_empty() and match fact {
+    :alpha | :oil => sign != "%"
+    :stock => true
+    :price => sign != currency.sign
   }
 }
 
