@@ -80,3 +80,14 @@ test "a figure's column is read just when its heading has the page's own unit, o
     expect accepted == units.filter(it => it == "" or it == own or (word, it) == ("Price", "kg"))
   }
 }
+
+test "a price list's prices are never saved as alpha acid" {
+  expect offer_in("Product,Price\nBold,35") == Offer { lots: [Lot { ..bold, price: 35 }] }
+  expect offer_in("Lot,Price (lb)\nBold,14").lots == [bold]
+  expect offer_in("Sorte;Preis;Menge\nBold;31;5").lots.is_empty()
+}
+
+test "a lot that's described as citrus and pine isn't taken for headings" {
+  offer = offer_in("Lot,Alpha,Oil,Aroma 1,Aroma 2\nWren,12.4,1.8,Citrus,Pine\nBold,19,4,,")
+  expect offer.lots == [Lot { ..wren, stock: none, price: none }, Lot { ..bold, alpha: 19 }]
+}
