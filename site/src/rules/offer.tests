@@ -91,3 +91,40 @@ test "a lot that's described as citrus and pine isn't taken for headings" {
   offer = offer_in("Lot,Alpha,Oil,Aroma 1,Aroma 2\nWren,12.4,1.8,Citrus,Pine\nBold,19,4,,")
   expect offer.lots == [Lot { ..wren, stock: none, price: none }, Lot { ..bold, alpha: 19 }]
 }
+
+// A heading, and what a supplier might put under it.
+const supplier_columns: List<(Text, Text)> = [
+  ("Alpha", "12.4"),
+  ("Oil", "pending"),
+  ("Available", "9"),
+  ("Price", "7"),
+  ("Citrus", "4"),
+  ("Beta", "5"),
+  ("Price (lb)", "3"),
+  ("Aroma 1", "Floral"),
+  ("Aroma 2", "Pine"),
+  ("Status", "Available"),
+]
+
+type Pick = Int where 0 <= it < supplier_columns.size
+type Picks = List<Pick> where 1 <= it.size <= 6
+
+test "under headings, each figure comes from its own column and no other" (picks: Picks) {
+  (corner, separator) = (each("Lot", "Product", ""), each("\t", ",", ";"))
+  columns = Map.of(picks, at => supplier_columns[at])
+  (headings, cells) = (columns.keys().join(separator), columns.values().join(separator))
+  offer = offer_in("{corner}{separator}{headings}\nWren{separator}{cells}\nLark{separator}{cells}")
+
+  var lot = Lot { id: unsaved_id, name: "Wren" }
+  if columns.has("Alpha") { lot.alpha = 12.4 }
+  if columns.has("Available") { lot.stock = 9 }
+  if columns.has("Price") { lot.price = 7 }
+  if columns.has("Citrus") { lot.ratings[0] = 4 }
+
+  // The page knows "Lot", and the first five of the supplier's headings.
+  if corner == "Lot" or picks.any(at => at < 5) {
+    expect offer.lots == [lot, Lot { ..lot, name: "Lark" }]
+  } else {
+    expect offer.lots.is_empty() and not offer.problems.is_empty()
+  }
+}
