@@ -4,7 +4,7 @@ import csv
 import unicode
 import ./bench { Bench, unsaved_id }
 import ./hops { Fact, Lot, Note }
-import ./offer_cells { BadCell, Column, column_headed, fill, has_foreign_sign }
+import ./offer_cells { BadCell, Column, column_headed, fill, has_foreign_sign, is_figure }
 import ./recipe { Currency }
 
 // A lot that's already on the bench has its id here, and keeps any figure that has no column.
@@ -19,6 +19,9 @@ pub fn read_offer(text: Str, bench: Bench) -> Offer {
     csv.repair(text, separator, csv.Leniency { quotes: :allow_bare, trim_around_quotes: true })
   var rows = csv.reader(repaired, separator), offer = Offer {}
   var headings: Layout? = none
+
+  // The width of the last row that may be headings, though none of its words is known.
+  var doubtful_width = 0
   loop {
     has_row = rows.next() catch e {
       offer.problems.push("Reading stopped at line {e.line}. Check its quotation marks.")
@@ -27,10 +30,15 @@ pub fn read_offer(text: Str, bench: Bench) -> Offer {
 
     if not has_row { break }
     cells = rows.row.map(cell => Text(unicode.trim(cell)))
-    if cells.all(cell => cell.is_empty()) { continue }
-    if cells.count(cell => column_headed(cell) is not none) >= 2 {
+    width = 1 + (cells.find_last_where(cell => not cell.is_empty()) else continue)
+    if are_headings(cells, headings) {
       headings = offer.read_headings(cells, bench.recipe.currency)
+    } else if headings is none and width <= doubtful_width {
+      offer.problems.push(
+        "Line {rows.line} is left out: none of its headings is known, so use “Lot”, “Alpha” and so on."
+      )
     } else {
+      if has_only_words(cells) { doubtful_width = width }
       offer.add_row(cells, (copy headings) else usual_layout(cells.size), bench) catch e {
         offer.problems.push("Line {rows.line} is left out: {e.reason}.")
       }
@@ -38,6 +46,33 @@ pub fn read_offer(text: Str, bench: Bench) -> Offer {
   }
 
   offer
+}
+
+// After its first cell, the row has words and no figure.
+fn has_only_words(cells: [Text]) -> Bool {
+  cells[1..].any(cell => not cell.is_empty()) and not cells[1..].any(cell => is_figure(cell))
+}
+
+fn are_headings(cells: [Text], above: Layout?) -> Bool {
+  if above is some(layout) { return begins_another_table(cells, layout) }
+  known = cells.filter_map(cell => column_headed(cell))
+  if has_only_words(cells) { return not known.is_empty() }
+
+  // A heading may be a number, such as a year, and a lot may be described by notes.
+  if cells.get(1) is some(second) and column_headed(second) is not none { return true }
+  known.size >= 2 and known.any(column => column is not :rating(_))
+}
+
+fn begins_another_table(cells: [Text], above: Layout) -> Bool {
+  var known = 0
+  for at, cell in cells {
+    if above.get(at) is some(some(:fact(_) | :rating(_))) and is_figure(cell) { return false }
+    named = column_headed(cell) else continue
+    is_description = named is :rating(_) and above.get(at) is some(none)
+    if not is_description { known += 1 }
+  }
+
+  known >= 2
 }
 
 // Without headings, the cells are in the order of the page's own table.

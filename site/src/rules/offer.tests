@@ -128,3 +128,12 @@ test "under headings, each figure comes from its own column and no other" (picks
     expect offer.lots.is_empty() and not offer.problems.is_empty()
   }
 }
+
+test "a heading may be a year, and a second table has headings of its own" {
+  expect offer_in("Product,Price,2025\nBold,35,33").lots == [Lot { ..bold, price: 35 }]
+  offer = offer_in("Lot,2025,Alpha\nWren,11,12.4\n\nPrice,Lot,Pine\n35,Bold,2")
+  expect offer.lots == [
+    Lot { id: unsaved_id, name: "Wren", alpha: 12.4 },
+    Lot { ..bold, price: 35, ratings: [4, 5, 2, 1, 1, 2] },
+  ]
+}

@@ -45,6 +45,17 @@ pub fn has_foreign_sign(heading: Str, fact: Fact, currency: Currency) -> Bool {
   }
 }
 
+fn says_unknown(cell: Str) -> Bool {
+  cell.lower_ascii() is "?" | "-" | "–" | "—" | "n/a" | "na" | "tbd" | "pending" | "unknown"
+}
+
+// Whether a cell is meant as a figure, even one that can't be read.
+pub fn is_figure(cell: Str) -> Bool {
+  var text: Text = cell
+  for currency in Currency.all { text = without_unit(text, currency.sign) }
+  says_unknown(cell) or text.bytes.first() is some('0'..='9')
+}
+
 pub data BadCell { reason: Text }
 
 // Sets one of a lot's figures. A cell that's blank, or says as much, makes it unknown.
@@ -83,10 +94,7 @@ pub fn fill(edit lot: Lot, column: Column, cell: Str, currency: Currency) {
 fn read_cell<T: Owned>(cell: Str, units: [Str], wanted: Str, check: fn(F64) -> T?) -> T?
     fails BadCell {
   var text = cell.lower_ascii()
-  if text is "" | "?" | "-" | "–" | "—" | "n/a" | "na" | "tbd" | "pending" | "unknown" {
-    return none
-  }
-
+  if text.is_empty() or says_unknown(cell) { return none }
   for unit in units { text = without_unit(text, unit) }
   if text.cut_last(',').1 is some(after)
       and after.size == 3
