@@ -137,3 +137,8 @@ test "a heading may be a year, and a second table has headings of its own" {
     Lot { ..bold, price: 35, ratings: [4, 5, 2, 1, 1, 2] },
   ]
 }
+
+test "1.200 kg in a list with decimal commas isn't read as 1.2 kg" {
+  offer = offer_in("Lot;Alpha;Oil;Stock;Price\nWren;12,4;1,8;1.200;31")
+  expect offer.lots.is_empty() and offer.problems.size == 1
+}
