@@ -142,3 +142,20 @@ test "1.200 kg in a list with decimal commas isn't read as 1.2 kg" {
   offer = offer_in("Lot;Alpha;Oil;Stock;Price\nWren;12,4;1,8;1.200;31")
   expect offer.lots.is_empty() and offer.problems.size == 1
 }
+
+type Kilos = Int where 0 <= it <= 100_000
+
+test "in either style of writing numbers, an amount is read as it was meant or is reported" (
+  kilos: Kilos,
+) {
+  (point, group) = each((".", ","), (",", "."))
+  fraction = each("", "{point}0", "{point}000")
+  amount = kilos.with_commas().replace(",", group) + fraction
+  offer = offer_in("Wren\t12{point}4\t1{point}8\t{amount}\t{amount}")
+  if offer.lots is [lot] {
+    expect lot.stock?.units == kilos * 100 and lot.price?.units == kilos * 100
+  } else {
+    // A row that has only decimal points is never in doubt.
+    expect offer.problems.size == 1 and (point == "," or amount.has(','))
+  }
+}
