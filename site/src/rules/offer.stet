@@ -4,7 +4,9 @@ import csv
 import unicode
 import ./bench { Bench, unsaved_id }
 import ./hops { Fact, Lot, Note }
-import ./offer_cells { BadCell, Column, column_headed, fill, has_foreign_sign, is_figure }
+import ./offer_cells {
+  BadCell, Column, column_headed, fill, has_foreign_sign, is_figure, may_group_thousands,
+}
 import ./recipe { Currency }
 
 // A lot that's already on the bench has its id here, and keeps any figure that has no column.
@@ -119,12 +121,31 @@ fn Offer.add_row(edit self, cells: [Text], layout: Layout, bench: Bench) {
     fail BadCell { reason: "{name} is listed twice, and each lot needs its own name" }
   }
 
+  check_points(cells, layout)
   var lot = bench.lot_named(name) else Lot { id: unsaved_id, name }
   for at, column in layout {
     fill(edit lot, column else continue, cells.get(at) else "", bench.recipe.currency)
   }
 
   @lots.push(lot)
+}
+
+// A stock or a price of "1.200" may be in the thousands, unless another of the row's figures shows
+// that a point marks decimals. No other figure can be that large.
+fn check_points(cells: [Text], layout: Layout) {
+  var doubtful: Text? = none
+  for at, column in layout {
+    cell = cells.get(at) else break
+    if column is none or column == Column.name or not cell.has('.') { continue }
+    if column is not some(:fact(:stock | :price)) or not may_group_thousands(cell) { return }
+    doubtful = cell
+  }
+
+  if doubtful is some(cell) {
+    fail BadCell {
+      reason: "the point in “{cell}” could mark thousands or decimals, so write it as in 1200 or 1.2",
+    }
+  }
 }
 
 // A list may have both a variety and a lot number, which make one name.

@@ -56,6 +56,14 @@ pub fn is_figure(cell: Str) -> Bool {
   says_unknown(cell) or text.bytes.first() is some('0'..='9')
 }
 
+// Whether a cell's point stands where a mark for thousands would, as in "€1.200/kg".
+pub fn may_group_thousands(cell: Str) -> Bool {
+  (before, some(after)) = cell.cut('.') else return false
+  whole = before.bytes.filter(byte => byte.is_digit())
+  group = after.cut(',').0.bytes.count(byte => byte.is_digit())
+  group == 3 and 1 <= whole.size <= 3 and whole[0] != '0'
+}
+
 pub data BadCell { reason: Text }
 
 // Sets one of a lot's figures. A cell that's blank, or says as much, makes it unknown.
