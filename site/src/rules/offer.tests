@@ -159,3 +159,7 @@ test "in either style of writing numbers, an amount is read as it was meant or i
     expect offer.problems.size == 1 and (point == "," or amount.has(','))
   }
 }
+
+test "a comma after the price doesn't erase a rating" {
+  expect offer_in("Bold,20,4,20,35,").lots == [Lot { ..bold, price: 35 }]
+}
