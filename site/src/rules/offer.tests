@@ -163,3 +163,13 @@ test "in either style of writing numbers, an amount is read as it was meant or i
 test "a comma after the price doesn't erase a rating" {
   expect offer_in("Bold,20,4,20,35,").lots == [Lot { ..bold, price: 35 }]
 }
+
+test "a list that says nothing of ratings leaves them as they were" (given: Lot) {
+  lot = Lot { ..given, id: bold.id, name: bold.name, ratings: bold.ratings }
+  headings = each("", "Lot,Alpha,Oil,Stock,Price")
+  spare = ",".repeat(each(0, 1, 9))
+  facts = [lot.alpha?.text(), lot.oil?.text(), lot.stock?.text(), lot.price?.text()]
+  row = "Bold,{facts.map(cell => Text(cell else "")).join(",")}"
+  expect offer_in("{headings}{spare}\n{row}{spare}".replace(",", each(",", "\t")))
+    == Offer { lots: [lot] }
+}
