@@ -41,7 +41,7 @@ pub fn read_offer(text: Str, bench: Bench) -> Offer {
       )
     } else {
       if has_only_words(cells) { doubtful_width = width }
-      offer.add_row(cells, (copy headings) else usual_layout(cells.size), bench) catch e {
+      offer.add_row(cells, (copy headings) else usual_layout(cells), bench) catch e {
         offer.problems.push("Line {rows.line} is left out: {e.reason}.")
       }
     }
@@ -78,11 +78,20 @@ fn begins_another_table(cells: [Text], above: Layout) -> Bool {
 }
 
 // Without headings, the cells are in the order of the page's own table.
-fn usual_layout(cell_count: Size) -> Layout {
+fn usual_layout(cells: [Text]) -> Layout {
   var layout: Layout = [Column.name]
   for fact in Fact.all { layout.push(Column.fact(fact)) }
-  for note in Note.all { layout.push(Column.rating(note)) }
-  layout[..min(cell_count, layout.size)]
+
+  // A supplier's row may end in spare cells, which say nothing of the brewer's ratings.
+  if has_cells_beyond(cells, layout) {
+    for note in Note.all { layout.push(Column.rating(note)) }
+  }
+
+  layout[..min(cells.size, layout.size)]
+}
+
+fn has_cells_beyond(cells: [Text], layout: Layout) -> Bool {
+  cells[min(layout.size, cells.size)..].any(cell => not cell.is_empty())
 }
 
 fn Offer.read_headings(edit self, cells: [Text], currency: Currency) -> Layout {
@@ -104,7 +113,7 @@ fn Offer.read_headings(edit self, cells: [Text], currency: Currency) -> Layout {
 }
 
 fn Offer.add_row(edit self, cells: [Text], layout: Layout, bench: Bench) {
-  if cells[min(layout.size, cells.size)..].any(cell => not cell.is_empty()) {
+  if has_cells_beyond(cells, layout) {
     fail BadCell { reason: "it has more cells than there are columns" }
   }
 
