@@ -108,3 +108,14 @@ test "two tabs that add a lot at the same time each keep theirs" {
   tabs[0].click("Remove")
   expect tabs[1].texts(css(".lots .swatch")) == ["Bold", "Fresh 1"]
 }
+
+test "saving a rating doesn't bring back stock that another tab has written off" {
+  (first, second) = (open_bench([bold]), test_tabs.open_tab("/"))
+  first.click("Edit Bold")
+  first.type("Citrus", "3")
+  second.click("Edit Bold")
+  second.type("Stock, kg", "4")
+  second.click("Save lot")
+  first.click("Save lot")
+  expect row(first, "Stock")[1] == "4 kg" and row(first, "Batches covered")[1] == "1"
+}
