@@ -77,3 +77,11 @@ test "a lot that's in the blend isn't offered again" {
   tab.type("Lots to blend", "ld")
   expect tab.texts(css("[role=option]")) == ["Mild"]
 }
+
+test "saving a blend untouched keeps another tab's change to it" {
+  tabs = [open_bench(blends: [fifth_bold]), test_tabs.open_tab("/")]
+  for tab in tabs { tab.click("Edit Bold 20 + Mild 80") }
+  tabs[0].type("Share of Mild", "70")
+  for tab in tabs { tab.click("Save blend") }
+  expect column_names(tabs[1]).has("Bold 30 + Mild 70") and column_names(tabs[1]).size == 4
+}

@@ -119,3 +119,17 @@ test "saving a rating doesn't bring back stock that another tab has written off"
   first.click("Save lot")
   expect row(first, "Stock")[1] == "4 kg" and row(first, "Batches covered")[1] == "1"
 }
+
+test "two tabs that edit different fields of a lot each keep theirs" {
+  tabs = [open_bench([bold]), test_tabs.open_tab("/")]
+  for tab in tabs { tab.click("Edit Bold") }
+  var labels: List<Text> = ["Name", "Alpha acid, %", "Oil, mL/100 g", "Stock, kg", "Price per kg"]
+  for note in Note.all { labels.push(note.label) }
+  entries = ["Brash", "6", "", "8", "9", "0", "1", "", "3", "4", "5"]
+  turn = each(0, 1)
+  for at, label in labels { tabs[(at + turn) % 2].type(label, entries[at]) }
+  for tab in tabs { tab.click("Save lot") }
+  tabs[0].click("Lots")
+  expect tabs[0].texts(css(".lots tbody td")).join(" ")
+    == "Brash 6% unknown 8 kg $9.00 0.0 1.0 unknown 3.0 4.0 5.0"
+}
