@@ -116,6 +116,14 @@ pub fn Bench.save_lot(edit self, take lot: Lot) {
   }
 }
 
+// Saves only what was edited, since another tab may have changed the lot after it was opened. One
+// that's new, or has been removed since, is added.
+pub fn Bench.save_edits(edit self, opened: Lot, edited: Lot) {
+  var lot = @lot(opened.id) else opened
+  lot.apply_changes(opened, edited)
+  @save_lot(lot)
+}
+
 // Removes a lot or a blend. A blend goes with any of its lots.
 pub fn Bench.remove(edit self, id: Int) {
   @lots.retain(lot => lot.id != id)

@@ -46,6 +46,18 @@ pub fn Lot.rating(self, note: Note) -> Rating? { @ratings[Int(note)] }
 
 pub fn Lot.has_lab_figures(self) -> Bool { @alpha is not none and @oil is not none }
 
+// Makes the changes that turned `before` into `after`, and leaves the rest as it is.
+pub fn Lot.apply_changes(edit self, before: Lot, after: Lot) {
+  if after.name != before.name { @name = after.name }
+  if after.alpha != before.alpha { @alpha = after.alpha }
+  if after.oil != before.oil { @oil = after.oil }
+  if after.stock != before.stock { @stock = after.stock }
+  if after.price != before.price { @price = after.price }
+  for at, rating in after.ratings {
+    if rating != before.ratings[at] { @ratings[at] = rating }
+  }
+}
+
 pub fn have_own_ids(lots: [Lot]) -> Bool {
   every later in 0..lots.size {
     every earlier in 0..later { lots[earlier].id != lots[later].id }

@@ -15,8 +15,9 @@ import ./figure { Known }
 import ./radar { Radar }
 import ./score { Standing }
 
-// The id of the blend that's open, and the mix as it stands.
+// The id of the blend that's open, its mix as it was then, and the mix as it stands.
 var opened: Int? = none
+var opened_mix: List<Ingredient> = []
 var mix: List<Ingredient> = []
 
 live trial = store.bench.try_mix(@mix)
@@ -25,13 +26,19 @@ live can_save = @mix.size >= 2 and @trial is not none and not @is_repeat
 
 pub fn open_blend(id: Int) {
   @mix = store.bench.blends.first_where(it => it.id == id)?.ingredients else []
+  @opened_mix = @mix
   @opened = id
 }
 
 fn save(id: Int) {
   if not @can_save { return }
   saved = Blend { id, ingredients: @mix }
-  store.change(it => it.save_blend(saved))
+
+  // A mix that's untouched mustn't undo what another tab has made of it since.
+  if @mix != @opened_mix or not store.bench.blends.any(it => it.id == id) {
+    store.change(it => it.save_blend(saved))
+  }
+
   @opened = none
 }
 

@@ -37,8 +37,8 @@ view Form(lot: Lot) {
   fn save() {
     trimmed = unicode.trim(@name)
     if trimmed.is_blank() or @is_taken { return }
-    saved = Lot { ..@draft, name: trimmed }
-    store.change(it => it.save_lot(saved))
+    (original, edited) = (copy lot, Lot { ..@draft, name: trimmed })
+    store.change(it => it.save_edits(original, edited))
     @opened = none
   }
 
