@@ -45,3 +45,11 @@ test "the page survives random use from any screen" {
   tab.click(Screen.all[each(0..4)].label)
   tab.run_random_steps(40)
 }
+
+test "a reload doesn't silently drop a half-entered lot" {
+  tab = open_tab("/")
+  tab.click("Edit Quillon")
+  tab.type("Oil, mL/100 g", "2.1")
+  tab.reload()
+  expect tab.browser_messages() == ["Leave site?"]
+}
