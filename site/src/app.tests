@@ -53,3 +53,26 @@ test "a reload doesn't silently drop a half-entered lot" {
   tab.reload()
   expect tab.browser_messages() == ["Leave site?"]
 }
+
+// The presses that lead to a field, the field, an entry for it, and the press that saves it.
+const editors: List<(List<Text>, Text, Text, Text)> = [
+  (["Edit Quillon"], "Pine", "3", "Save lot"),
+  (["Lots", "Add a lot"], "Name", "Wren", "Save lot"),
+  (["Paste lots"], "Rows", "Wren,12", "Save 1 lot"),
+  (["Edit Sunfleck 40 + Tidewater 60"], "Share of Sunfleck", "45", "Save blend"),
+  (["Recipe"], "Liters", "1500", "Beer"),
+  (["Recipe"], "Grams of addition 1", "900", "Compare"),
+]
+
+test "the browser asks before a reload just when there's something to lose" {
+  set_time_limit(120s)
+  (presses, field, entry, save) = editors[each(0..editors.size)]
+  progress = each("opened", "typed", "saved", "failed to save")
+  tab = open_tab("/")
+  tab.set_storage_full(progress == "failed to save")
+  for press in presses { tab.click(press) }
+  if progress != "opened" { tab.type(field, entry) }
+  if progress is "saved" | "failed to save" { tab.click(save) }
+  tab.reload()
+  expect tab.browser_messages().is_empty() == (progress is "opened" | "saved")
+}
