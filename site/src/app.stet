@@ -14,6 +14,7 @@ import ./views/method { Method }
 import ./views/paste { PasteDialog }
 import ./views/recipe_form { RecipeForm }
 import ./views/stretch { Stretch }
+import ./views/unsaved { Unsaved }
 
 table Screen | label: Str {
   compare    | "Compare"
@@ -44,6 +45,7 @@ view Page() {
         }
       </tabs.Panel>
     </main>
+    if store.has_failed_to_save { <Unsaved/> }
     <WorkingSheet/>
     <LotDialog/>
     <BlendDialog/>

@@ -22,6 +22,7 @@ pub live columns = standings.columns(@field, @weights)
 pub live verdict = standings.verdict(@field, @weights)
 pub live is_example = @bench == example_bench()
 pub live is_unreadable = @saved_bench.is_unreadable
+pub live has_failed_to_save = @saved_bench.has_failed
 pub live can_undo = @history.can_undo()
 pub live can_redo = @history.can_redo()
 

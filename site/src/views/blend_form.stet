@@ -14,6 +14,7 @@ import ./colors { hue }
 import ./figure { Known }
 import ./radar { Radar }
 import ./score { Standing }
+import ./unsaved { Unsaved }
 
 // The id of the blend that's open, its mix as it was then, and the mix as it stands.
 var opened: Int? = none
@@ -69,6 +70,7 @@ pub view BlendDialog() {
       style.--hue={hue(if id == unsaved_id { store.bench.next_id } else { id })}
       on.submit={save(id)}
     >
+      if @mix != @opened_mix { <Unsaved/> }
       <hgroup>
         <h2>"A blend"</h2>
         <p>"Choose 2 to {max_lots} lots. Shares are by weight, and the same in every addition."</p>

@@ -5,6 +5,7 @@ import widgets/toasts
 import ../rules/bench { unsaved_id }
 import ../rules/hops { Lot, Note }
 import ../store
+import ./unsaved { Unsaved }
 
 var opened: Lot? = none
 
@@ -28,8 +29,10 @@ pub view LotDialog() {
   }
 }
 
+fn starting_name(lot: Lot) -> Text { if lot.id == unsaved_id { "" } else { lot.name } }
+
 view Form(lot: Lot) {
-  var name: Text = if lot.id == unsaved_id { "" } else { lot.name }
+  var name = starting_name(lot)
   var draft = copy lot
 
   live is_taken = store.bench.lot_named(@name) is some(other) and other.id != lot.id
@@ -43,6 +46,7 @@ view Form(lot: Lot) {
   }
 
   <form on.submit={save()}>
+    if @draft != lot or @name != starting_name(lot) { <Unsaved/> }
     <hgroup>
       <h2>{lot.name}</h2>
       <p>"Leave a figure blank if you don’t know it."</p>

@@ -6,6 +6,7 @@ import ../rules/bench { unsaved_id }
 import ../rules/offer { Offer, read_offer }
 import ../store
 import ./lot_table { LotTable }
+import ./unsaved { Unsaved }
 
 const sample = """
   Lot, Alpha, Oil, Stock, Price, Citrus, Tropical, Stone fruit, Floral, Herbal, Pine
@@ -45,6 +46,7 @@ view Form() {
   live offer = read_offer(@text, store.bench)
 
   <form on.submit={accept(@offer)}>
+    if not @text.is_blank() { <Unsaved/> }
     <hgroup>
       <h2>"Paste the lots on offer"</h2>
       <p>

@@ -7,6 +7,7 @@ import ../rules/recipe { Currency, HouseHop, Recipe }
 import ../store
 import ./additions { Additions }
 import ./radar { Radar }
+import ./unsaved { Unsaved }
 
 fn restore_example() {
   question = "Replace your recipe, lots and blends with the example?"
@@ -16,7 +17,10 @@ fn restore_example() {
 }
 
 pub view RecipeForm() {
-  <div class="screen">
+  var is_typing = false
+
+  <div class="screen" on.input={@is_typing = true} on.change={@is_typing = false} on.focusout={@is_typing = false}>
+    if @is_typing { <Unsaved/> }
     <header class="screen-title">
       <hgroup>
         <h2>"The house beer"</h2>
