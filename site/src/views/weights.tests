@@ -145,3 +145,12 @@ test "the runner-up isn't promised a win at 0, if a candidate that's ranked only
     == "Who wins: Unrated at 0, Mild from 1 to 100"
   expect tab.texts(css(".tip"))[0] == "Bold can’t win by this weight alone."
 }
+
+test "who wins along a track can be read with the keyboard alone" {
+  tab = open_bench()
+  tab.focus("raise this to 25")
+  tab.press("tab")
+  test_tabs.wait(1s)
+  expect tab.is_focused("Weight on cost")
+  expect tab.texts(css("[role=tooltip]")) == ["Who wins: Mild from 0 to 29, Bold from 30 to 100"]
+}
