@@ -76,3 +76,12 @@ test "the browser asks before a reload just when there's something to lose" {
   tab.reload()
   expect tab.browser_messages().is_empty() == (progress is "opened" | "saved")
 }
+
+test "every tooltip is on a control that the keyboard can reach" {
+  tab = open_tab("/")
+  expect tab.count(css("[data-tip]")) > 0
+  for item in Screen.all {
+    tab.click(item.label)
+    expect tab.count(css("[data-tip]:not(button, input, select)")) == 0
+  }
+}
