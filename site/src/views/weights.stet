@@ -52,7 +52,7 @@ view Slider(criterion: Criterion, challenger: Size?) {
   live turning = tipping.tipping_weight(@winners, @weight, try challenger)
 
   <div class="slider" data-criterion={criterion.name}>
-    <div class="reading" data-tip={describe_reigns(@winners)}>
+    <div class="reading">
       <span>{criterion.label}</span><b>"{@weight}"</b>
     </div>
     <div class="track">
@@ -61,6 +61,7 @@ view Slider(criterion: Criterion, challenger: Size?) {
         type="range"
         aria-label="Weight on {criterion.noun}"
         aria-description={describe_reigns(@winners)}
+        data-tip={describe_reigns(@winners)}
         min="0"
         max={max_weight}
         value={@weight}

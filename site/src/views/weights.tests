@@ -28,7 +28,7 @@ test "the runner-up does win at that weight, and not a step sooner" {
 test "a track is divided where the winner changes" {
   tab = open_bench()
   expect tab.count(css("[data-criterion=cost] .reign")) == 2
-  expect tab.attribute(css("[data-criterion=cost] .reading"), "data-tip")
+  expect tab.attribute(css("[data-criterion=cost] input"), "data-tip")
     == "Who wins: Mild from 0 to 29, Bold from 30 to 100"
   expect tab.attribute(css("[data-criterion=cost] .notch"), "style") == "left: 30%;"
   first = tab.attribute(css("[data-criterion=cost] .reign:first-child"), "style") else ""
@@ -55,7 +55,7 @@ test "nor is a lone candidate marked as the winner while there's no weight" {
   for criterion in Criterion.all { tab.type("Weight on {criterion.noun}", "0") }
   expect tab.is_visible("Give some weight to at least one figure")
   expect tab.count(css(".winner")) == 0
-  expect tab.attribute(css("[data-criterion=cost] .reading"), "data-tip")
+  expect tab.attribute(css("[data-criterion=cost] input"), "data-tip")
     == "Who wins: nobody at 0, Bold from 1 to 100"
 }
 
@@ -141,7 +141,7 @@ test "the runner-up isn't promised a win at 0, if a candidate that's ranked only
   // Without Unrated, Bold wins once aroma is at 0.
   tab = open_bench([bold, mild, unrated])
   tab.type("Weight on batches", "11")
-  expect tab.attribute(css("[data-criterion=aroma] .reading"), "data-tip")
+  expect tab.attribute(css("[data-criterion=aroma] input"), "data-tip")
     == "Who wins: Unrated at 0, Mild from 1 to 100"
   expect tab.texts(css(".tip"))[0] == "Bold can’t win by this weight alone."
 }
