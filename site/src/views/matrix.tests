@@ -77,3 +77,14 @@ test "the aroma shape is drawn from the candidate's levels, over the house beer'
   expect tab.attribute(css(".winner .target"), "points")
     == "50.0,18.0 63.9,42.0 63.9,58.0 50.0,58.0 43.1,54.0 29.2,38.0"
 }
+
+test "a figure that has the focus is never hidden behind the row headings" {
+  tab = open_tab("/")
+  tab.resize(each(390, 800), 800)
+  tab.focus(css("tr[data-row='Beer lost'] td:last-child button"))
+  for _ in 0..8 {
+    tab.press("shift+tab")
+    heading = tab.bounding_box(css("tr[data-row='Beer lost'] th"))
+    expect tab.bounding_box(css(":focus")).x >= heading.x + heading.width
+  }
+}
