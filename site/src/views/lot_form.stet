@@ -29,7 +29,9 @@ pub view LotDialog() {
   }
 }
 
-fn starting_name(lot: Lot) -> Text { if lot.id == unsaved_id { "" } else { lot.name } }
+fn starting_name(lot: Lot) -> Text {
+  if lot.id == unsaved_id { "" } else { lot.name }
+}
 
 view Form(lot: Lot) {
   var name = starting_name(lot)

@@ -19,7 +19,12 @@ fn restore_example() {
 pub view RecipeForm() {
   var is_typing = false
 
-  <div class="screen" on.input={@is_typing = true} on.change={@is_typing = false} on.focusout={@is_typing = false}>
+  <div
+    class="screen"
+    on.input={@is_typing = true}
+    on.change={@is_typing = false}
+    on.focusout={@is_typing = false}
+  >
     if @is_typing { <Unsaved/> }
     <header class="screen-title">
       <hgroup>
