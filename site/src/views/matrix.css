@@ -1,5 +1,9 @@
 .matrix {
+  --labels: 9.5rem;
   overflow-x: auto;
+  /* A browser only scrolls to a focused figure that's wholly out of sight, so this covers the
+     sticky headings and one column more. */
+  scroll-padding-left: calc(var(--labels) + 7.75rem);
   width: fit-content;
   max-width: 100%;
   border: 1px solid var(--border);
@@ -8,7 +12,6 @@
 }
 
 table {
-  --labels: 9.5rem;
   table-layout: fixed;
   width: 100%;
   min-width: calc(var(--labels) + var(--count) * 7.75rem);
@@ -97,6 +100,6 @@ thead tr > .corner {
 .doses td, .facts td { font-size: 0.82rem }
 
 @media (max-width: 40rem) {
-  table { --labels: 5.75rem }
+  .matrix { --labels: 5.75rem }
   tr > :first-child { padding-left: 0.5rem; font-size: 0.75rem }
 }
