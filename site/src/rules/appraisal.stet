@@ -6,7 +6,7 @@ import ./figures { Figures }
 import ./hops { Lot, Tenths }
 import ./matching { can_be_dosed, is_matched, names_each_once }
 import ./recipe { Recipe }
-import ./scale { Criterion, Scale }
+import ./scale { Criterion, Scale, is_unknown }
 import ./stock { covers_exactly }
 
 // A lot or a blend that might replace the house hop.
@@ -47,6 +47,9 @@ pub fn Appraisal.new(recipe: Recipe, scale: Scale, take candidate: Candidate) ->
 }
 
 pub fn Appraisal.points(self, criterion: Criterion) -> Tenths? {
+  // A figure that's unknown earns no points. The ranking's claims take that from here.
+  claim (result is none) == is_unknown(@figures, criterion)
+
   @scale.points(@figures, criterion)
 }
 

@@ -74,6 +74,7 @@ fn Bench.blended(self, id: Int, mix: [Ingredient]) -> Candidate? {
 
 fn Bench.candidates(self) -> List<Candidate> {
   claim every candidate in result { are_replacements(candidate.parts) }
+  claim every candidate in result { candidate.parts.all(part => @lots.has(part.lot)) }
 
   @lots.map(lot => Candidate.of(lot)) + @blends.filter_map(mix => @blended(mix.id, mix.ingredients))
 }
@@ -82,6 +83,9 @@ fn Bench.candidates(self) -> List<Candidate> {
 pub fn Bench.field(self) -> List<Appraisal> {
   claim every entry in result { entry.is_dosed_for(@recipe) }
   claim every entry in result { are_replacements(entry.candidate.parts) }
+
+  // Its lots are just as they were entered, with no gap filled in and no stock added.
+  claim every entry in result { entry.candidate.parts.all(part => @lots.has(part.lot)) }
 
   measure = Scale.of(@recipe) else return []
   @candidates().map(candidate => Appraisal(@recipe, measure, candidate))

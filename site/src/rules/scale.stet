@@ -37,14 +37,18 @@ pub fn Scale.of(recipe: Recipe) -> Scale? {
   }
 }
 
-pub fn Scale.points(self, found: Figures, criterion: Criterion) -> Tenths? {
-  // Points are unknown just when their own figure is.
-  claim (result is none) == match criterion {
+pub spec fn is_unknown(found: Figures, criterion: Criterion) -> Bool {
+  match criterion {
     :aroma => found.aroma_difference is none
     :loss => found.beer_lost is none
     :cost => found.cost_per_liter is none
     :supply => found.batches_covered is none
   }
+}
+
+pub fn Scale.points(self, found: Figures, criterion: Criterion) -> Tenths? {
+  // Points are unknown just when their own figure is.
+  claim (result is none) == is_unknown(found, criterion)
 
   match criterion {
     :aroma => against_par((try found.aroma_difference).units, aroma_par.units)

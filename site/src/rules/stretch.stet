@@ -6,6 +6,7 @@ import ./hops { Hundredths, Lot, Thousandths, in_grams }
 import ./matching { are_replacements, can_be_dosed, is_on_target, is_split_by_shares }
 import ./plan { Plan }
 import ./recipe { Addition, HouseHop, Recipe }
+import ./stock { can_supply, drawn }
 
 pub const shortest_span = 2
 pub const longest_span = 12
@@ -91,6 +92,15 @@ pub fn Changeover.of(recipe: Recipe, parts: [Part], pace: Pace, span: Span) -> C
   claim if result is some(option) {
     option.plan.lots == [recipe.hop.lot()] + parts.map(part => part.lot)
       and (option.short_of is none) == (option.plan.batches.size == span + 1)
+  }
+
+  // The lot that it names hasn't the stock for the next batch.
+  claim if result is some(option) and option.short_of is some(lot) {
+    brewed = option.plan.batches
+    brewed.size < option.allowances.size
+      and option.plan.lots.has(lot)
+      and topped_up(recipe, parts, option.allowances[brewed.size]) is some(next)
+      and not can_supply(lot, brewed.sum(batch => drawn(batch, lot)) + drawn(next, lot))
   }
 
   shares = allowances(pace, in_grams(recipe.hop.stock), recipe.total_grams(), span) + [0]
