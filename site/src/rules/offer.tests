@@ -173,3 +173,10 @@ test "a list that says nothing of ratings leaves them as they were" (given: Lot)
   expect offer_in("{headings}{spare}\n{row}{spare}".replace(",", each(",", "\t")))
     == Offer { lots: [lot] }
 }
+
+test "one known heading is enough to begin a second table" {
+  first = "Lot,Alpha,Stock\nLark,,Available\nWren,12.4,5\n"
+  expect offer_in("{first}Product,Price\nBold,35").lots[1..] == [Lot { ..bold, price: 35 }]
+  expect offer_in("{first}Lot,Price (lb)\nBold,14").lots[1..] == [bold]
+  expect offer_in(first).lots.map(lot => lot.alpha) == [12.4]
+}
