@@ -66,15 +66,20 @@ fn are_headings(cells: [Text], above: Layout?) -> Bool {
 }
 
 fn begins_another_table(cells: [Text], above: Layout) -> Bool {
-  var known = 0
+  var hints = 0, is_sure = false
   for at, cell in cells {
-    if above.get(at) is some(some(:fact(_) | :rating(_))) and is_figure(cell) { return false }
-    named = column_headed(cell) else continue
-    is_description = named is :rating(_) and above.get(at) is some(none)
-    if not is_description { known += 1 }
+    column = above.get(at) else none
+    if column is some(:fact(_) | :rating(_)) and is_figure(cell) { return false }
+    match (column, column_headed(cell) else continue) {
+      // A lot may be described as "Citrus", and its stock given as "Available".
+      (none, :rating(_)) => {}
+      (some(:fact(:stock)), :fact(:stock)) => hints += 1
+      (some(:fact(_) | :rating(_)), _) | (some(:name), :name) => is_sure = true
+      else => hints += 1
+    }
   }
 
-  known >= 2
+  is_sure or hints >= 2
 }
 
 // Without headings, the cells are in the order of the page's own table.
