@@ -8,6 +8,13 @@ It's written in Stet, whose pages are experimental. It has only been tried in Ch
     stet test
     stet prove
 
+## Questions for the owner
+
+- **Should the Stretch screen hold its candidate?** Until one is chosen there, it shows the best one that can be dosed. So a weight can change whose grams are shown, though not what's in anyone's plan, and a span that was set for one candidate carries over to the next. It could keep the first one shown instead.
+- **What should cost be measured against if the house beer is free?** With the old hop's price and the other costs both at 0, every candidate that costs anything gets 0 points for it, so the dearer ties with the cheaper. The page could refuse that price, or use a least par.
+- **Should Escape ask before it closes a dialog?** Like Cancel, it drops what was entered, and Undo can't bring that back.
+- **Is the browser's storage enough?** A browser that's killed can lose its last minute of saves, and there's no export. A saved bench that can't be read is set aside under the key `bench.unread`, which the page can't open.
+
 ## Using it
 
 1. **Recipe:** enter the beer, the hop that's short and its additions.
@@ -30,13 +37,13 @@ The proofs are about the code in rules/, and cover calls that return. None says 
 - Only tested: that the store passes the doses on untouched. Page tests take each weight to 0 and to 100, and read back every row but the score, and all three stretch plans.
 
 **No plan uses more of a lot than exists.**
-- Proved: a stretch plan's batches together stay within every lot's stock, the old hop's included, and an unknown stock isn't drawn on. A batch is refused only if it doesn't fit, and a plan has all its batches unless it names a lot as short. When "batches covered" gives a number, there's stock for that many and not for one more. It's unknown only if a dose or a stock is, or if the batch has no hops.
+- Proved: a stretch plan's batches together stay within every lot's stock, the old hop's included, and an unknown stock isn't drawn on. A batch is refused only if it doesn't fit, and a plan has all its batches unless it names a lot that's too short for the next. When "batches covered" gives a number, there's stock for that many and not for one more. It's unknown only if a dose or a stock is, or if the batch has no hops.
 - Proved, since stock is counted by id: no edit gives two lots or blends the same id, gives one the house hop's, or saves a blend that names a lot twice.
 - Checked at run time: that a saved bench keeps those rules as it's read, or else the page says that it can't be read. Also that a blend which is offered for saving has no repeats, that a plan's lots have their own ids, and that a batch names only its plan's lots.
 - Only tested: that it's never the old hop that runs out.
 
 **A missing lab figure is shown as unknown, and never helps a candidate win.**
-- Proved: a dose is unknown just when a lab figure that it needs is missing. A column has no cost if a lot in its batch lacks a price, and no aroma difference if one lacks a rating. Points are unknown just when their figure is. A candidate is ranked just when all its lots have alpha acid and oil, it has the stock for one batch, that batch has hops and leaves some beer, and no figure that has any weight is unknown. Only a ranked candidate can win.
+- Proved: a column's lots are just as they were saved, with no gap filled in. A dose is unknown just when a lab figure that it needs is missing. A column has no cost if a lot in its batch lacks a price, and no aroma difference if one lacks a rating. Points are unknown just when their figure is. A candidate is ranked just when all its lots have alpha acid and oil, it has the stock for one batch, that batch has hops and leaves some beer, and no figure that has any weight is unknown. Only a ranked candidate can win.
 - Only tested: working out whether any beer is left, that aroma and cost are known when all that they need is, and that hiding any one figure never makes a winner of a candidate that has that lot in it.
 
 **The ranking and the runner-up's weight are right.**
@@ -52,10 +59,12 @@ The rest is only tested: the aroma, loss and cost figures, which are compared wi
 - The recipe lists only the additions of the hop that's short, so its IBUs and losses leave out any other hops. That hop's own figures can't be left blank.
 - A candidate with a gap is left unranked, and not scored as zero. A zero could cost the better of two blends more than the worse, and hand the worse one the win.
 - Points are measured against the house beer, so adding a lot never reorders the others. Candidates that tie share a rank.
-- Until you choose a candidate on the Stretch screen, it shows the best one that can be dosed. So a weight can change whose plans you see there, but not what's in them.
 - A blend has 2 to 4 of the lots on offer, in whole percents. The old hop is mixed in on the Stretch screen alone. Removing a lot removes its blends.
 - Pasting a name that's already there updates that lot. A blank cell makes its figure unknown, and a column that's absent leaves it alone. A row with a doubtful cell, such as a range or a weight in pounds, is left out and reported.
+- A pasted row with no headings is read in the order of the Lots table, and leaves the ratings alone unless it has one. One known word, such as "Price", makes a row of words the headings. If none of a list's first headings is known, its rows are left out. A later table with no known heading is read under the earlier one's, so check the preview.
+- A column that's headed with another unit or currency is ignored and reported. "1,200" is doubtful, and so is a stock or a price of "1.200", unless another figure in its row has a decimal point.
 - The currency is only a sign, and nothing is converted.
+- Saving a lot writes only the fields that were changed, so another tab's changes to the rest are kept. The browser asks before you leave the page with anything unsaved.
 - Undo covers the recipe, the lots and the blends, but not the weights. It's cleared by a reload, or by a change in another tab.
 
 ## The code
