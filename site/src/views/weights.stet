@@ -62,6 +62,7 @@ view Slider(criterion: Criterion, challenger: Size?) {
         aria-label="Weight on {criterion.noun}"
         aria-description={describe_reigns(@winners)}
         data-tip={describe_reigns(@winners)}
+        data-tip-side="top"
         min="0"
         max={max_weight}
         value={@weight}
