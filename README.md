@@ -8,13 +8,6 @@ It's written in Stet, whose pages are experimental. It has only been tried in Ch
     stet test
     stet prove
 
-## Questions for the owner
-
-- **Should the Stretch screen hold its candidate?** Until one is chosen there, it shows the best one that can be dosed. So a weight can change whose grams are shown, though not what's in anyone's plan, and a span that was set for one candidate carries over to the next. It could keep the first one shown instead.
-- **What should cost be measured against if the house beer is free?** With the old hop's price and the other costs both at 0, every candidate that costs anything gets 0 points for it, so the dearer ties with the cheaper. The page could refuse that price, or use a least par.
-- **Should Escape ask before it closes a dialog?** Like Cancel, it drops what was entered, and Undo can't bring that back.
-- **Is the browser's storage enough?** A browser that's killed can lose its last minute of saves, and there's no export. A saved bench that can't be read is set aside under the key `bench.unread`, which the page can't open.
-
 ## Using it
 
 1. **Recipe:** enter the beer, the hop that's short and its additions.
@@ -66,6 +59,9 @@ The rest is only tested: the aroma, loss and cost figures, which are compared wi
 - The currency is only a sign, and nothing is converted.
 - Saving a lot writes only the fields that were changed, so another tab's changes to the rest are kept. The browser asks before you leave the page with anything unsaved.
 - Undo covers the recipe, the lots and the blends, but not the weights. It's cleared by a reload, or by a change in another tab.
+- Escape drops a dialog's entries, as Cancel does.
+- Stretch follows the best candidate that can be dosed, until one is chosen there. So a weight can change whose grams are shown, though not what's in anyone's plan.
+- The browser's storage is the only copy, and there's no export. A browser that's killed can lose its last minute of saves. A saved bench that can't be read is set aside under the key `bench.unread`, which the page can't open.
 
 ## The code
 
