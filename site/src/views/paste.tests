@@ -1,4 +1,4 @@
-import test_tabs { css }
+import test_tabs { BrowserTab, css, open_tab }
 import ../rules/fixtures { bold }
 import ./pages { column_names, fifth_bold, open_bench, row }
 
@@ -33,4 +33,51 @@ test "a paste that's canceled changes nothing" {
   tab.click("Try a sample")
   tab.click("Cancel")
   expect column_names(tab) == ["Old", "Mild", "Bold"] and tab.is_disabled("Undo")
+}
+
+// Opens the example's lots, and previews a paste.
+fn previewing(lines: [Str]) -> BrowserTab {
+  tab = open_tab("/")
+  tab.click("Lots")
+  tab.click("Paste lots")
+  tab.type("Rows", lines.join("\n"))
+  tab
+}
+
+// A lot's alpha acid, oil, stock and price, from the Lots table.
+fn facts(tab: BrowserTab, name: Str) -> List<Text>? {
+  cells = tab.texts(css(".lots tbody td"))
+  at = try cells.find_where(cell => cell == name)
+  cells[at + 1..at + 5]
+}
+
+test "a title isn't saved as a lot, and a variety's name doesn't wipe one" {
+  tab = previewing([
+    "Spring offer 2027,,,,",
+    "Lot,Alpha,Oil,Stock,Price",
+    "Sunfleck,,,,",
+    "SF-101,13,2.5,80,47",
+  ])
+  expect tab.texts(css(".paste tbody td:first-child")) == ["SF-101 new"]
+  expect tab.texts(css(".problems li")) == [
+    "Line 1 is left out: it has no figures or ratings.",
+    "Line 3 is left out: it has no figures or ratings.",
+  ]
+  tab.click("Save 1 lot")
+  expect facts(tab, "Sunfleck") == ["13.8%", "2.6", "150 kg", "$48.00"]
+}
+
+test "a remark isn't a figure, but a lone stock or “pending” is" {
+  tab = previewing([
+    "Lot,Alpha,Oil,Stock,Price,Remarks",
+    "Ironbark,,,,,see below",
+    "Foxfire,,,60,,",
+    "Umber,pending,,,,",
+  ])
+  expect tab.texts(css(".problems li"))
+    == ["Column 6, “Remarks”, is ignored.", "Line 2 is left out: it has no figures or ratings."]
+  tab.click("Save 2 lots")
+  expect facts(tab, "Ironbark") == ["16.5%", "3.1", "180 kg", "$29.00"]
+  expect facts(tab, "Foxfire") == ["unknown", "unknown", "60 kg", "unknown"]
+  expect facts(tab, "Umber") == List.filled(4, "unknown")
 }
