@@ -180,3 +180,34 @@ test "one known heading is enough to begin a second table" {
   expect offer_in("{first}Lot,Price (lb)\nBold,14").lots[1..] == [bold]
   expect offer_in(first).lots.map(lot => lot.alpha) == [12.4]
 }
+
+// Blanks are most of these, so that a drawn row often has nothing else.
+const cell_texts: List<Text> = ["", " ", "\u{a0}", `""`, "n/a", "3"]
+
+type CellPick = Int where 0 <= it < cell_texts.size
+type CellPicks = List<CellPick> where 1 <= it.size <= 10
+
+test "a row is reported and changes nothing just when its figures and ratings are all blank" (
+  picks: CellPicks,
+) {
+  (name, separator) = (each("Bold", "Spring offer", "Variety"), each("\t", ",", ";"))
+  cells = picks.map(at => cell_texts[at])
+  labels = "Alpha,Oil,Stock,Price,Citrus,Tropical,Stone fruit,Floral,Herbal,Pine".split(',').list()
+  (headings, remark) =
+    each(("", ""), ("Lot,{labels[..cells.size].join(",")},Crop,Remarks", ",2027,see below"))
+  row = "{name},{cells.join(",")}{remark}"
+  offer = offer_in("{headings}\n{row}\nWren,12.4".replace(",", separator))
+
+  below = Lot { id: unsaved_id, name: "Wren", alpha: 12.4 }
+  left_out = offer.problems.filter(problem => problem.starts_with("Line"))
+  if cells.has("n/a") or cells.has("3") {
+    expect left_out.is_empty() and offer.lots.size == 2 and offer.lots[1] == below
+    lot = offer.lots[0]
+    are_unknown = [lot.alpha is none, lot.oil is none, lot.stock is none, lot.price is none]
+      + lot.ratings.map(rating => rating is none)
+    expect lot.name == name and are_unknown[..cells.size] == cells.map(cell => cell != "3")
+  } else {
+    expect offer.lots == [below]
+    expect left_out == ["Line 2 is left out: it has no figures or ratings."]
+  }
+}
