@@ -66,10 +66,15 @@ fn are_headings(cells: [Text], above: Layout?) -> Bool {
 }
 
 fn begins_another_table(cells: [Text], above: Layout) -> Bool {
+  // A title may be a word such as "Variety".
+  if are_figures_blank(cells, above) and not cells.any(cell => holds_figures(column_headed(cell))) {
+    return false
+  }
+
   var hints = 0, is_sure = false
   for at, cell in cells {
     column = above.get(at) else none
-    if column is some(:fact(_) | :rating(_)) and is_figure(cell) { return false }
+    if holds_figures(column) and is_figure(cell) { return false }
     match (column, column_headed(cell) else continue) {
       // A lot may be described as "Citrus", and its stock given as "Available".
       (none, :rating(_)) => {}
@@ -97,6 +102,15 @@ fn usual_layout(cells: [Text]) -> Layout {
 
 fn has_cells_beyond(cells: [Text], layout: Layout) -> Bool {
   cells[min(layout.size, cells.size)..].any(cell => not cell.is_empty())
+}
+
+fn holds_figures(column: Column?) -> Bool { column is some(:fact(_) | :rating(_)) }
+
+// A cell that says "n/a" or the like isn't blank.
+fn are_figures_blank(cells: [Text], layout: Layout) -> Bool {
+  every at, cell in cells {
+    cell.is_empty() or not holds_figures(layout.get(at) else none)
+  }
 }
 
 fn Offer.read_headings(edit self, cells: [Text], currency: Currency) -> Layout {
@@ -130,6 +144,9 @@ fn Offer.add_row(edit self, cells: [Text], layout: Layout, bench: Bench) {
   if layout.size == 1 {
     fail BadCell { reason: "put tabs, commas or semicolons between its cells" }
   }
+
+  // Such a row is a title, or a variety's name above its lots.
+  if are_figures_blank(cells, layout) { fail BadCell { reason: "it has no figures or ratings" } }
 
   if @lots.any(lot => unicode.name_key(lot.name) == unicode.name_key(name)) {
     fail BadCell { reason: "{name} is listed twice, and each lot needs its own name" }

@@ -6,6 +6,8 @@ const wren = Lot { id: unsaved_id, name: "Wren", alpha: 12.4, oil: 1.8, stock: 1
 
 fn offer_in(text: Str) -> Offer { read_offer(text, stocked) }
 
+fn no_figures_on(line: Int) -> Text { "Line {line} is left out: it has no figures or ratings." }
+
 test "tabs, commas and semicolons are read, with or without headings and units" {
   for text in [
     "Wren\t12.4\t1.8\t1,200.5\t31",
@@ -55,7 +57,12 @@ test "any lot's figures read back as they were written" (given: Lot) {
   lot = Lot { ..given, id: unsaved_id, name: "Wren" }
   facts = [lot.alpha?.text(), lot.oil?.text(), lot.stock?.text(), lot.price?.text()]
   cells = (facts + lot.ratings.map(rating => rating?.text())).map(cell => Text(cell else ""))
-  expect offer_in("Wren\t{cells.join("\t")}") == Offer { lots: [lot] }
+  expect offer_in("Wren\t{cells.join("\t")}")
+    == if cells.all(cell => cell.is_empty()) {
+      Offer { problems: [no_figures_on(1)] }
+    } else {
+      Offer { lots: [lot] }
+    }
 }
 
 test "no text makes the reader panic" (text: Text) { _ = offer_in(text) }
@@ -73,7 +80,7 @@ test "a figure's column is read just when its heading has the page's own unit, o
   units = ["", "%", "kg", "$", "€", "£", "¥", "¢", "#", "‰", "lb", "фунт", "斤"]
   for (word, own) in [("Alpha", "%"), ("Oil", "%"), ("Stock", "kg"), ("Price", currency.sign)] {
     accepted = units.filter(unit => {
-      offer = read_offer("Lot #\tCitrus\t{word}{open}{unit}{close}\nWren\t\t5", bench)
+      offer = read_offer("Lot #\tCitrus\t{word}{open}{unit}{close}\nWren\t?\t5", bench)
       offer.lots != [Lot { id: unsaved_id, name: "Wren" }]
     })
 
@@ -83,7 +90,8 @@ test "a figure's column is read just when its heading has the page's own unit, o
 
 test "a price list's prices are never saved as alpha acid" {
   expect offer_in("Product,Price\nBold,35") == Offer { lots: [Lot { ..bold, price: 35 }] }
-  expect offer_in("Lot,Price (lb)\nBold,14").lots == [bold]
+  expect offer_in("Lot,Price (lb)\nBold,14")
+    == Offer { problems: ["Column 2, “Price (lb)”, is ignored.", no_figures_on(2)] }
   expect offer_in("Sorte;Preis;Menge\nBold;31;5").lots.is_empty()
 }
 
@@ -121,8 +129,8 @@ test "under headings, each figure comes from its own column and no other" (picks
   if columns.has("Price") { lot.price = 7 }
   if columns.has("Citrus") { lot.ratings[0] = 4 }
 
-  // The page knows "Lot", and the first five of the supplier's headings.
-  if corner == "Lot" or picks.any(at => at < 5) {
+  // The page knows the first five of the supplier's headings.
+  if picks.any(at => at < 5) {
     expect offer.lots == [lot, Lot { ..lot, name: "Lark" }]
   } else {
     expect offer.lots.is_empty() and not offer.problems.is_empty()
@@ -170,14 +178,20 @@ test "a list that says nothing of ratings leaves them as they were" (given: Lot)
   spare = ",".repeat(each(0, 1, 9))
   facts = [lot.alpha?.text(), lot.oil?.text(), lot.stock?.text(), lot.price?.text()]
   row = "Bold,{facts.map(cell => Text(cell else "")).join(",")}"
-  expect offer_in("{headings}{spare}\n{row}{spare}".replace(",", each(",", "\t")))
-    == Offer { lots: [lot] }
+  offer = offer_in("{headings}{spare}\n{row}{spare}".replace(",", each(",", "\t")))
+  expect offer
+    == if facts.all(cell => cell is none) {
+      Offer { problems: [no_figures_on(2)] }
+    } else {
+      Offer { lots: [lot] }
+    }
 }
 
 test "one known heading is enough to begin a second table" {
   first = "Lot,Alpha,Stock\nLark,,Available\nWren,12.4,5\n"
   expect offer_in("{first}Product,Price\nBold,35").lots[1..] == [Lot { ..bold, price: 35 }]
-  expect offer_in("{first}Lot,Price (lb)\nBold,14").lots[1..] == [bold]
+  in_pounds = offer_in("{first}Lot,Price (lb)\nBold,14")
+  expect in_pounds.lots == offer_in(first).lots and in_pounds.problems.last() == no_figures_on(5)
   expect offer_in(first).lots.map(lot => lot.alpha) == [12.4]
 }
 
@@ -205,9 +219,25 @@ test "a row is reported and changes nothing just when its figures and ratings ar
     lot = offer.lots[0]
     are_unknown = [lot.alpha is none, lot.oil is none, lot.stock is none, lot.price is none]
       + lot.ratings.map(rating => rating is none)
-    expect lot.name == name and are_unknown[..cells.size] == cells.map(cell => cell != "3")
+
+    // With no headings, a row has columns for ratings only if it has a rating.
+    is_rated = any at, cell in cells { at >= 4 and cell is "n/a" | "3" }
+    width = if headings.is_empty() and not is_rated { min(cells.size, 4) } else { cells.size }
+    expect lot.name == name and are_unknown[..width] == cells[..width].map(cell => cell != "3")
   } else {
     expect offer.lots == [below]
-    expect left_out == ["Line 2 is left out: it has no figures or ratings."]
+    expect left_out == [no_figures_on(2)]
   }
+}
+
+test "a variety's name doesn't count as a listing of the lot below it" {
+  expect offer_in("Lot,Price\n\nBold,\nBold,35")
+    == Offer { lots: [Lot { ..bold, price: 35 }], problems: [no_figures_on(3)] }
+}
+
+test "the limits that README.md gives for a paste are the reader's" {
+  expect offer_in("Lot,Stock\nTotal,500").lots
+    == [Lot { id: unsaved_id, name: "Total", stock: 500 }]
+  expect offer_in("Wren,12.4,1.8,1,200").lots == [Lot { ..wren, stock: 1, price: 200 }]
+  expect offer_in("Wren,12.4\nLark,9\t2").lots == [Lot { id: unsaved_id, name: "Lark,9", alpha: 2 }]
 }
