@@ -81,3 +81,13 @@ test "a remark isn't a figure, but a lone stock or “pending” is" {
   expect facts(tab, "Foxfire") == ["unknown", "unknown", "60 kg", "unknown"]
   expect facts(tab, "Umber") == List.filled(4, "unknown")
 }
+
+test "a paste says that it was saved only if the browser had room" {
+  is_full = each(true, false)
+  tab = previewing(["Citrine,12,2,100,14", "Umber,9,1.5,200,20"])
+  tab.set_storage_full(is_full)
+  tab.click("Save 2 lots")
+  expect tab.texts(css(".lots .swatch"))[6..] == ["Citrine", "Umber"]
+  expect tab.has_text(css("body"), "couldn't be saved") == is_full
+  expect tab.is_visible("Saved 2 lots.") == not is_full
+}
