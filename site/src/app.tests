@@ -77,6 +77,21 @@ test "the browser asks before a reload just when there's something to lose" {
   expect tab.browser_messages().is_empty() == (progress is "opened" | "saved")
 }
 
+test "after a failed save from any editor, only the notice says “saved”, on any screen" {
+  set_time_limit(120s)
+  (presses, field, entry, save) = editors[each(0..editors.size)]
+  tab = open_tab("/")
+  tab.set_storage_full(true)
+  for press in presses { tab.click(press) }
+  tab.type(field, entry)
+  tab.click(save)
+  for item in Screen.all {
+    tab.click(item.label)
+    expect tab.screen().lines().filter(line => line.lower_ascii().contains("saved"))
+      == ["Your changes couldn't be saved on this device. [Dismiss]"]
+  }
+}
+
 test "every tooltip is on a control that the keyboard can reach" {
   tab = open_tab("/")
   expect tab.count(css("[data-tip]")) > 0
