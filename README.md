@@ -60,6 +60,7 @@ The rest is only tested: the aroma, loss and cost figures, which are compared wi
 - A paste has these limits: a "Total" row with a figure is read as a lot, an unquoted 1,200 in a comma list is two cells, and one tab makes a whole list tab-separated.
 - The currency is only a sign, and nothing is converted.
 - Saving a lot writes only the fields that were changed, so another tab's changes to the rest are kept. The browser asks before you leave the page with anything unsaved.
+- If a save fails, the change stays on the page, a notice says that saving failed, and nothing says that it was saved.
 - Undo covers the recipe, the lots and the blends, but not the weights. It's cleared by a reload, or by a change in another tab.
 - Escape drops a dialog's entries, as Cancel does.
 - Stretch follows the best candidate that can be dosed, until one is chosen there. So a weight can change whose grams are shown, though not what's in anyone's plan.

@@ -35,8 +35,8 @@ pub view PasteDialog() {
 }
 
 fn accept(offer: Offer) {
-  toasts.show("Saved {offer.lots.size.with_noun("lot")}.")
   store.change(it => for lot in offer.lots { it.save_lot(lot) })
+  if not store.has_failed_to_save { toasts.show("Saved {offer.lots.size.with_noun("lot")}.") }
   @is_open = false
 }
 

@@ -91,3 +91,18 @@ test "a paste says that it was saved only if the browser had room" {
   expect tab.has_text(css("body"), "couldn't be saved") == is_full
   expect tab.is_visible("Saved 2 lots.") == not is_full
 }
+
+test "pasting again after a failed save says that it's saved only once it is" {
+  tab = open_bench()
+  for is_full in [true, true, false] {
+    tab.set_storage_full(is_full)
+    tab.click("Paste lots")
+    tab.type("Rows", "Citrine,12")
+    tab.click("Save 1 lot")
+    expect tab.stored(:local, "bench")?.contains("Citrine") == not is_full
+    expect tab.is_visible("Saved 1 lot.") == not is_full
+    tab.click("Recipe")
+    expect tab.has_text(css("main"), "Changes are saved") == not is_full
+    tab.click("Compare")
+  }
+}

@@ -30,7 +30,8 @@ pub view RecipeForm() {
       <hgroup>
         <h2>"The house beer"</h2>
         <p>
-          "This is what every replacement has to match. Changes are saved in this browser as you go."
+          "This is what every replacement has to match."
+          if not store.has_failed_to_save { " Changes are saved in this browser as you go." }
         </p>
       </hgroup>
       <button disabled={store.is_example} on.click={await restore_example()}>
