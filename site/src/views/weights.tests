@@ -1,4 +1,4 @@
-import test_tabs { BrowserTab, css }
+import test_tabs { BrowserTab, css, open_tab }
 import ../rules/fixtures { bold, mild }
 import ../rules/hops { Lot }
 import ./pages { column_names, fifth_bold, open_bench, row }
@@ -153,4 +153,40 @@ test "who wins along a track can be read with the keyboard alone" {
   test_tabs.wait(1s)
   expect tab.is_focused("Weight on cost")
   expect tab.texts(css("[role=tooltip]")) == ["Who wins: Mild from 0 to 29, Bold from 30 to 100"]
+}
+
+// Opens the example, with no weight on anything but cost.
+fn example_weighing_cost(weight: Int) -> BrowserTab {
+  tab = open_tab("/")
+  for criterion in Criterion.all {
+    tab.type("Weight on {criterion.noun}", if criterion == :cost { "{weight}" } else { "0" })
+  }
+
+  tab
+}
+
+fn scores(tab: BrowserTab) -> List<Text> {
+  (names, cells) = (column_names(tab), row(tab, "Score"))
+  List.filled_by(names.size, at => "{names[at]}: {cells[at]}")
+}
+
+test "cost still counts when the house beer is free, or nearly" {
+  tab = example_weighing_cost(100)
+  tab.click("Recipe")
+  tab.type("Price per kg", each("0", "0.01"))
+  tab.type("Other costs", "0")
+  tab.click("Compare")
+  expect scores(tab)[1..7] == [
+    "Ironbark: 6.3",
+    "Foxfire: 3.7",
+    "Sunfleck: 3.2",
+    "Parson’s Gold: 3.2",
+    "Sunfleck 40 + Tidewater 60: 3.1",
+    "Tidewater: 3.0",
+  ]
+  expect tab.is_visible("Ironbark is the best fit")
+}
+
+test "at the example's own prices, cost is measured against the house beer" {
+  expect scores(example_weighing_cost(100))[1..3] == ["Ironbark: 62.6", "Foxfire: 49.5"]
 }
