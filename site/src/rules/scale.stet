@@ -46,9 +46,26 @@ pub spec fn is_unknown(found: Figures, criterion: Criterion) -> Bool {
   }
 }
 
+// They're 100 × par ÷ (par + what hops add to a liter), to the nearest tenth. Par is what hops add
+// to a liter of the house beer, or 0.010 if that's more.
+spec fn are_points_for_cost(earned: Tenths, cost: Thousandths, measure: Scale) -> Bool {
+  par = max(measure.house_cost.units - measure.bare_cost.units, 10)
+  whole = par + cost.units - measure.bare_cost.units
+  -whole < 2 * (earned.units * whole - 1000 * par) <= whole
+}
+
 pub fn Scale.points(self, found: Figures, criterion: Criterion) -> Tenths? {
   // Points are unknown just when their own figure is.
   claim (result is none) == is_unknown(found, criterion)
+
+  claim if criterion == :cost and result is some(earned) and found.cost_per_liter is some(cost) {
+    are_points_for_cost(earned, cost, self)
+  }
+
+  // However cheap the house beer is, hops that add up to 10.000 a liter keep some points to lose.
+  claim if criterion == :cost and result is some(earned) and found.cost_per_liter is some(cost) {
+    earned > 0 or cost.units - @bare_cost.units > 10_000
+  }
 
   match criterion {
     :aroma => against_par((try found.aroma_difference).units, aroma_par.units)
