@@ -17,6 +17,9 @@ pub table Criterion | label: Str         | noun: Str {
 // The aroma difference that earns half marks.
 pub const aroma_par: Hundredths = 4
 
+// In any currency. With a par of nothing, all hops that cost anything would tie at 0 points.
+pub const least_cost_par: Thousandths = 0.010
+
 // `bare_cost` is what a liter would cost with no hops in it.
 pub data Scale {
   house_loss: Hundredths,
@@ -36,6 +39,9 @@ pub fn Scale.of(recipe: Recipe) -> Scale? {
     batches_needed: recipe.batches_needed,
   }
 }
+
+// Hops that add this much to a liter's cost earn half marks.
+pub fn Scale.cost_par(self) -> Thousandths { max(@house_cost - @bare_cost, least_cost_par) }
 
 pub spec fn is_unknown(found: Figures, criterion: Criterion) -> Bool {
   match criterion {
@@ -70,10 +76,7 @@ pub fn Scale.points(self, found: Figures, criterion: Criterion) -> Tenths? {
   match criterion {
     :aroma => against_par((try found.aroma_difference).units, aroma_par.units)
     :loss => against_par((try found.beer_lost).units, @house_loss.units)
-    :cost => against_par(
-      (try found.cost_per_liter).units - @bare_cost.units,
-      (@house_cost - @bare_cost).units,
-    )
+    :cost => against_par((try found.cost_per_liter).units - @bare_cost.units, @cost_par().units)
     :supply =>
       Tenths(100 * min(try found.batches_covered, @batches_needed)).div(@batches_needed, :half_up)
   }

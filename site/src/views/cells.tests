@@ -66,11 +66,25 @@ test "a score opens to its points and weights" {
     "100 × 4.00 ÷ (4.00 + 5.00) = 44.4",
     "100 × 66.00 ÷ (66.00 + 33.00) = 66.7",
     "$800.00 ÷ 1,000 L = $0.800",
-    "100 × (1.006 − 0.800) ÷ ((1.006 − 0.800) + (0.936 − 0.800)) = 60.2",
+    "the greater of ($1.006 − $0.800) and $0.010 = $0.206",
+    "100 × 0.206 ÷ (0.206 + (0.936 − 0.800)) = 60.2",
     "100 × 5 covered ÷ 10 needed = 50.0",
     "(20 × 44.4 + 10 × 66.7 + 10 × 60.2 + 10 × 50.0) ÷ 50 = 53.1",
   ]
   expect tab.attribute(css("{second("Beer lost")} + .points"), "aria-label") == "66.7 points"
+}
+
+test "a score shows the least par for cost when that's the one used, in any currency" {
+  sign = each("$", "€", "£")
+  tab = open_bench()
+  tab.click("Recipe")
+  tab.type("Currency sign", sign)
+  for label in ["Price per kg", "Other costs"] { tab.type(label, "0") }
+  tab.click("Compare")
+  expect arithmetic(tab, second("Score"))[4..6] == [
+    "the greater of ({sign}0.000 − {sign}0.000) and {sign}0.010 = {sign}0.010",
+    "100 × 0.010 ÷ (0.010 + (0.109 − 0.000)) = 8.4",
+  ]
 }
 
 test "an unknown figure opens to what's missing" {

@@ -1,6 +1,6 @@
 // The estimates in words. Their numbers come from the rules, so the two can't drift apart.
 import ../rules/estimates { carry_over, soak, whirlpool_bittering }
-import ../rules/scale { aroma_par }
+import ../rules/scale { aroma_par, least_cost_par }
 import ../rules/units
 
 pub view Method() {
@@ -62,9 +62,11 @@ view Brewing() {
 
 view Judging() {
   <Topic title="Points and scores" formula="100 × par ÷ (par + figure)">
-    "Par is {units.plain(aroma_par)} for aroma, and the house beer’s own figure for beer lost and "
-    "for what hops add to a liter’s cost. Batches earn points in proportion, up to the number that "
-    "you need. The bar under a figure shows its points, and the score averages them by your weights."
+    "Par is {units.plain(aroma_par)} for aroma, and the house beer’s own figure for beer lost. Cost "
+    "counts only what hops add, and its par is what they add to the house beer’s cost per liter, "
+    "or {least_cost_par} if that’s more, in any currency. Batches earn points in proportion, up to "
+    "the number that you need. The bar under a figure shows its points, and the score averages "
+    "them by your weights."
   </Topic>
   <Topic title="Unknown figures" formula="never guessed, and never counted as zero">
     "A lot with no alpha acid or oil figure isn’t ranked, and nor is any blend with it in. The same "

@@ -2,7 +2,7 @@
 import ../rules/appraisal { Appraisal }
 import ../rules/ranking { Obstacle, Weights }
 import ../rules/recipe { Recipe }
-import ../rules/scale { Criterion, aroma_par }
+import ../rules/scale { Criterion, aroma_par, least_cost_par }
 import ../rules/units
 import ./of_figures
 import ./working { Step, Working }
@@ -22,7 +22,7 @@ pub fn score(recipe: Recipe, entry: Appraisal, weights: Weights) -> Working {
   for criterion in Criterion.all {
     points = entry.points(criterion) else continue
     sum = points_sum(entry, criterion) else continue
-    if criterion == :cost { steps.push(bare_cost(recipe, entry)) }
+    if criterion == :cost { steps += [bare_cost(recipe, entry), cost_par(recipe, entry)] }
     steps.push(Step { label: "Points for {criterion.noun}", sum, result: points.text() })
     terms.push("{weights.get(criterion)} × {points}")
   }
@@ -33,7 +33,7 @@ pub fn score(recipe: Recipe, entry: Appraisal, weights: Weights) -> Working {
     result: answer,
   })
 
-  method = "Each figure earns up to 100 points. Matching the house beer on beer lost or on what hops add to a liter’s cost earns 50, and so does an aroma difference of {units.plain(aroma_par)}. Ranks go by the score before it’s rounded."
+  method = "Each figure earns up to 100 points. Matching the house beer on beer lost earns 50. So does an aroma difference of {units.plain(aroma_par)}, and so do hops that add the par below to a liter’s cost. Ranks go by the score before it’s rounded."
   Working { title: "Score", answer, method, steps }
 }
 
@@ -45,15 +45,23 @@ fn bare_cost(recipe: Recipe, entry: Appraisal) -> Step {
   }
 }
 
+fn cost_par(recipe: Recipe, entry: Appraisal) -> Step {
+  house = units.money(entry.scale.house_cost, recipe.currency)
+  bare = units.money(entry.scale.bare_cost, recipe.currency)
+  Step {
+    label: "Par for cost, from what hops add to the house beer",
+    sum: "the greater of ({house} − {bare}) and {units.money(least_cost_par, recipe.currency)}",
+    result: units.money(entry.scale.cost_par(), recipe.currency),
+  }
+}
+
 fn points_sum(entry: Appraisal, criterion: Criterion) -> Text? {
   (found, measure) = (entry.figures, entry.scale)
   match criterion {
     :aroma => against_par("{try found.aroma_difference}", "{aroma_par}")
     :loss => against_par("{try found.beer_lost}", "{measure.house_loss}")
-    :cost => against_par(
-      "({try found.cost_per_liter} − {measure.bare_cost})",
-      "({measure.house_cost} − {measure.bare_cost})",
-    )
+    :cost =>
+      against_par("({try found.cost_per_liter} − {measure.bare_cost})", "{measure.cost_par()}")
     :supply => {
       needed = measure.batches_needed
       "100 × {min(try found.batches_covered, needed)} covered ÷ {needed} needed"
