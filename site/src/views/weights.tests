@@ -190,3 +190,9 @@ test "cost still counts when the house beer is free, or nearly" {
 test "at the example's own prices, cost is measured against the house beer" {
   expect scores(example_weighing_cost(100))[1..3] == ["Ironbark: 62.6", "Foxfire: 49.5"]
 }
+
+test "with every weight at 0, no column is No. 1, and one that isn't ranked still says why" {
+  tab = example_weighing_cost(0)
+  expect tab.texts(css(".matrix .rank")) == ["House", "–", "–", "–", "–", "–", "–", "Not ranked"]
+  expect scores(tab).last() == "Quillon: Lab figure missing"
+}
