@@ -20,6 +20,12 @@ pub fn columns(field: [Appraisal], weights: Weights) -> List<Column> {
   claim every column in result { field.has(column.entry) }
   claim every entry in field { result.any(column => column.entry == entry) }
 
+  // A column has a number just when it has a score, so none does while every weight is 0.
+  claim every column in result {
+    (column.rank is not none)
+      == (weights.sum() > 0 and ranking.is_fit_to_win(column.entry, weights))
+  }
+
   // The winner is drawn first, and is the only No. 1.
   claim every at, column in result {
     if column.is_winner {
