@@ -41,7 +41,7 @@ The proofs are about the code in rules/, and cover calls that return. None says 
 
 **The ranking and the runner-up's weight are right.**
 - Proved, of the scores: a total is the weighted sum of the points, and a score is their weighted average to the nearest tenth. Of two ranked candidates, one that has at least the other's points on every figure is never behind it.
-- Proved, of the order: the columns go from the highest total down, with the unranked last, and a rank is one more than the number of candidates ahead. The winner is the one whose total beats every other's, and there's none while every weight is 0. It comes first and is the only No. 1. The headline's verdict is "best" for the winner alone, and a tie lists all the leaders. There's a runner-up whenever two are ranked, and while there's any weight, nobody but the winner is ahead of it.
+- Proved, of the order: the columns go from the highest total down, with the unranked last, and a rank is one more than the number of candidates ahead. The winner is the one whose total beats every other's, and there's none while every weight is 0. It comes first and is the only No. 1. A column has a number just when it has a score. The headline's verdict is "best" for the winner alone, and a tie lists all the leaders. There's a runner-up whenever two are ranked, and while there's any weight, nobody but the winner is ahead of it.
 - Proved, of the sliders: a challenger wins at the weight that's found for it, no nearer weight would do, and none is found only if there's none from 0 to 100. A track's runs cover it, and each has the one winner throughout.
 - Proved, of cost: its points are 100 × par ÷ (par + what hops add to a liter), to the nearest tenth, with the par that's given below. However cheap the house beer is, hops that add up to 10 a liter get more than 0.
 - Only tested: the house beer's costs that the par comes from, and turning the other figures into points, beyond that the formula for aroma, loss and cost stays from 0 to 100 and never gives a worse figure more.
@@ -52,7 +52,7 @@ The rest is only tested: the aroma, loss and cost figures, which are compared wi
 
 - The recipe lists only the additions of the hop that's short, so its IBUs and losses leave out any other hops. That hop's own figures can't be left blank.
 - A candidate with a gap is left unranked, and not scored as zero. A zero could cost the better of two blends more than the worse, and hand the worse one the win.
-- Points are measured against the house beer, so adding a lot never reorders the others. Candidates that tie share a rank.
+- Points are measured against the house beer, so adding a lot never reorders the others. Candidates that tie share a rank. With every weight at 0, a column that could be ranked shows "–" for its rank and its score, and one that's "Not ranked" keeps that, and its reason.
 - The old hop's price and the other costs may be 0. The par for cost, which earns 50 points, is what hops add to the house beer's cost per liter, or 0.010 if that's more, in any currency.
 - A blend has 2 to 4 of the lots on offer, in whole percents. The old hop is mixed in on the Stretch screen alone. Removing a lot removes its blends.
 - A pasted row whose figure and rating cells are all blank, such as a title, never adds or changes a lot. It's left out, and reported with its line number unless the whole row is empty. Text in an ignored column doesn't count, and a cell that says "n/a", "pending" or the like isn't blank.

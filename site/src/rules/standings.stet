@@ -5,15 +5,25 @@ import ./ranking {
 }
 import ./hops { Tenths }
 
-pub data Column { key id: Int, entry: Appraisal, rank: Int? = none, is_winner: Bool = false }
+pub data Column {
+  key id: Int,
+  entry: Appraisal,
+  can_be_ranked: Bool = false,
+  rank: Int? = none,
+  is_winner: Bool = false,
+}
 
 // The candidates as they're drawn, with the best first.
 pub fn columns(field: [Appraisal], weights: Weights) -> List<Column> {
   spec order = places(field, weights)
   claim result.size == field.size and every at, column in result {
     column.entry == field[order[at].at]
-      and column.rank == order[at].rank
+      and column.can_be_ranked == (order[at].rank is not none)
       and column.is_winner == (winner(field, weights) == order[at].at)
+  }
+
+  claim if weights.sum() > 0 {
+    every at, column in result { column.rank == order[at].rank }
   }
 
   // Whatever the weights, the columns hold just what was appraised without them.
@@ -38,10 +48,12 @@ pub fn columns(field: [Appraisal], weights: Weights) -> List<Column> {
     proof the_best_is_first(order, totals(field, weights), at)
   }
 
+  has_weight = weights.sum() > 0
   places(field, weights).map(place => Column {
     id: field[place.at].candidate.id,
     entry: field[place.at],
-    rank: place.rank,
+    can_be_ranked: place.rank is not none,
+    rank: if has_weight { place.rank } else { none },
     is_winner: best == place.at,
   })
 }

@@ -107,6 +107,8 @@ view Heading(column: Column) {
         "No. {rank}"
       } else if is_house {
         "House"
+      } else if column.can_be_ranked {
+        "–"
       } else {
         "Not ranked"
       }
