@@ -1,7 +1,7 @@
-import test_tabs { css }
+import test_tabs { css, open_tab }
 import ../rules/fixtures { bold, mild }
 import ../rules/hops { Lot }
-import ./pages { arithmetic, fifth_bold, open_bench, row }
+import ./pages { arithmetic, column_names, fifth_bold, open_bench, row }
 
 with test_tabs
 
@@ -117,4 +117,29 @@ test "every figure's sheet agrees with its cell, whatever is missing" {
 test "the bar under a figure is as long as its points" {
   expect open_bench().attribute(css("{second("Beer lost")} + .points div"), "style")
     == "width: 66.7%;"
+}
+
+test "a lot that lacks only its oil has a bitterness, and no rank" {
+  tab = open_tab("/")
+  expect column_names(tab)[7] == "Quillon" and tab.texts(css(".rank"))[7] == "Not ranked"
+  expect arithmetic(tab, "tr[data-row='Bitterness'] td:last-child button") == [
+    "34.4 IBU",
+    "1,113 g × 12.4% × 23.07% × 1,000 ÷ 2,000 L = 15.9 IBU",
+    "1,392 g × 12.4% × 8.36% × 1,000 ÷ 2,000 L = 7.2 IBU",
+    "3,710 g × 12.4% × 4.89% × 1,000 ÷ 2,000 L = 11.2 IBU",
+  ]
+  expect row(tab, "Dry-hop oil")[7] == "unknown"
+  for criterion in Criterion.all { expect row(tab, criterion.label)[7] == "unknown" }
+}
+
+test "a lot that lacks only its alpha acid has a dry-hop oil, and no rank" {
+  tab = open_tab("/")
+  tab.click("Edit Foxfire")
+  tab.type("Alpha acid, %", "")
+  tab.click("Save lot")
+  expect column_names(tab)[7] == "Foxfire" and tab.texts(css(".rank"))[7] == "Not ranked"
+  expect arithmetic(tab, "tr[data-row='Dry-hop oil'] td:last-child button")
+    == ["160.0 mL", "7,273 g × 2.2 mL/100 g = 160.0 mL"]
+  expect row(tab, "Bitterness")[7] == "unknown"
+  for criterion in Criterion.all { expect row(tab, criterion.label)[7] == "unknown" }
 }
