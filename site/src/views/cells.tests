@@ -143,3 +143,20 @@ test "a lot that lacks only its alpha acid has a dry-hop oil, and no rank" {
   expect row(tab, "Bitterness")[7] == "unknown"
   for criterion in Criterion.all { expect row(tab, criterion.label)[7] == "unknown" }
 }
+
+test "in any lot or blend, bitterness needs just the alpha acids, and dry-hop oil just the oils" {
+  lots = [
+    Lot { ..bold, alpha: each(bold.alpha, none), oil: each(bold.oil, none) },
+    Lot { ..mild, alpha: each(mild.alpha, none), oil: each(mild.oil, none) },
+  ]
+  tab = open_bench(lots, [fifth_bold])
+  (names, ranks) = (column_names(tab), tab.texts(css(".rank")))
+  for at in 1..=3 {
+    used = lots.filter(lot => names[at].contains(lot.name))
+    has_alpha = used.all(lot => lot.alpha is not none)
+    has_oil = used.all(lot => lot.oil is not none)
+    expect row(tab, "Bitterness")[at] == if has_alpha { "32.8 IBU" } else { "unknown" }
+    expect row(tab, "Dry-hop oil")[at] == if has_oil { "80.0 mL" } else { "unknown" }
+    expect (ranks[at] != "Not ranked") == (has_alpha and has_oil)
+  }
+}
