@@ -36,8 +36,8 @@ The proofs are about the code in rules/, and cover calls that return. None says 
 - Only tested: that it's never the old hop that runs out.
 
 **A missing lab figure is shown as unknown, and never helps a candidate win.**
-- Proved: a column's lots are just as they were saved, with no gap filled in. A dose is unknown just when a lab figure that it needs is missing. A column has no cost if a lot in its batch lacks a price, and no aroma difference if one lacks a rating. Points are unknown just when their figure is. A candidate is ranked just when all its lots have alpha acid and oil, it has the stock for one batch, that batch has hops and leaves some beer, and no figure that has any weight is unknown. Only a ranked candidate can win.
-- Only tested: working out whether any beer is left, that aroma and cost are known when all that they need is, and that hiding any one figure never makes a winner of a candidate that has that lot in it.
+- Proved: a column's lots are just as they were saved, with no gap filled in. A dose is unknown just when a lab figure that it needs is missing, so the kettle's doses need no oil, and the dry hops no alpha acid. A column has no cost if a lot in its batch lacks a price, and no aroma difference if one lacks a rating. Points are unknown just when their figure is. A candidate is ranked just when all its lots have alpha acid and oil, it has the stock for one batch, that batch has hops and leaves some beer, and no figure that has any weight is unknown. Only a ranked candidate can win.
+- Only tested: working out whether any beer is left, that bitterness, dry-hop oil, aroma and cost are known when all that they need is, and that hiding any one figure never makes a winner of a candidate that has that lot in it.
 
 **The ranking and the runner-up's weight are right.**
 - Proved, of the scores: a total is the weighted sum of the points, and a score is their weighted average to the nearest tenth. Of two ranked candidates, one that has at least the other's points on every figure is never behind it.
@@ -52,6 +52,7 @@ The rest is only tested: the aroma, loss and cost figures, which are compared wi
 
 - The recipe lists only the additions of the hop that's short, so its IBUs and losses leave out any other hops. That hop's own figures can't be left blank.
 - A candidate with a gap is left unranked, and not scored as zero. A zero could cost the better of two blends more than the worse, and hand the worse one the win.
+- Bitterness and dry-hop oil are each shown, with their arithmetic, whenever the doses and lab figures that they need are known, even if the candidate isn't ranked.
 - Points are measured against the house beer, so adding a lot never reorders the others. Candidates that tie share a rank. With every weight at 0, a column that could be ranked shows "–" for its rank and its score, and one that's "Not ranked" keeps that, and its reason.
 - The old hop's price and the other costs may be 0. The par for cost, which earns 50 points, is what hops add to the house beer's cost per liter, or 0.010 if that's more, in any currency.
 - A blend has 2 to 4 of the lots on offer, in whole percents. The old hop is mixed in on the Stretch screen alone. Removing a lot removes its blends.

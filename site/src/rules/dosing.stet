@@ -131,3 +131,23 @@ pub fn matched_bill(recipe: Recipe, parts: [Part]) -> Bill? {
 
   Bill { doses }
 }
+
+// The kettle's doses by themselves, which need no oil figure.
+pub fn kettle_bill(recipe: Recipe, parts: [Part]) -> Bill? {
+  require not parts.is_empty()
+  claim (result is none)
+    == (recipe.additions.any(it => it.stage != :dry_hop) and parts.any(it => it.lot.alpha is none))
+
+  additions = recipe.additions.filter(it => it.stage.is_kettle)
+  matched_bill(Recipe { ..recipe, additions }, parts)
+}
+
+// The dry hops by themselves, which need no alpha acid figure.
+pub fn dry_hop_bill(recipe: Recipe, parts: [Part]) -> Bill? {
+  require not parts.is_empty()
+  claim (result is none)
+    == (recipe.additions.any(it => it.stage == :dry_hop) and parts.any(it => it.lot.oil is none))
+
+  additions = recipe.additions.filter(it => not it.stage.is_kettle)
+  matched_bill(Recipe { ..recipe, additions }, parts)
+}

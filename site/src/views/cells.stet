@@ -1,6 +1,6 @@
 // The cells of one candidate's column. Each opens its own arithmetic.
 import ../rules/appraisal { Appraisal }
-import ../rules/dosing { Bill, match_addition }
+import ../rules/dosing { Bill, dry_hop_bill, kettle_bill, match_addition }
 import ../rules/estimates
 import ../rules/recipe { Addition }
 import ../rules/scale { Criterion }
@@ -11,9 +11,9 @@ import ../workings/of_figures
 import ../workings/working { Working }
 import ./figure { Figure, show_working }
 
-// Opens a working that needs all of the doses, or else says which lab figures are missing.
-fn explain(entry: Appraisal, title: Str, work_out: fn(Bill) -> Working) {
-  shown = if entry.bill is some(bill) {
+// Opens a working from the doses that it needs, or else says which lab figures are missing.
+fn explain(entry: Appraisal, needed: Bill?, title: Str, work_out: fn(Bill) -> Working) {
+  shown = if needed is some(bill) {
     work_out(bill)
   } else {
     working.without_doses(title, entry.candidate.parts)
@@ -27,6 +27,7 @@ pub view Weighed(entry: Appraisal, criterion: Criterion) {
     text={units.figure(entry.figures, criterion, store.recipe.currency)}
     on.click={explain(
       entry,
+      entry.bill,
       criterion.label,
       bill => of_figures.figure(store.recipe, bill, criterion),
     )}
@@ -48,19 +49,21 @@ pub view Dose(entry: Appraisal, addition: Addition) {
 }
 
 pub view Bitterness(entry: Appraisal) {
-  ibu = if entry.bill is some(bill) { estimates.bitterness(store.recipe, bill) } else { none }
+  kettle = kettle_bill(store.recipe, entry.candidate.parts)
+  ibu = if kettle is some(bill) { estimates.bitterness(store.recipe, bill) } else { none }
 
   <Figure
     text={units.ibu(ibu)}
-    on.click={explain(entry, "Bitterness", bill => of_doses.bitterness(store.recipe, bill))}
+    on.click={explain(entry, kettle, "Bitterness", bill => of_doses.bitterness(store.recipe, bill))}
   />
 }
 
 pub view DryHopOil(entry: Appraisal) {
-  oil = if entry.bill is some(bill) { estimates.dry_hop_oil(bill) } else { none }
+  dry_hops = dry_hop_bill(store.recipe, entry.candidate.parts)
+  oil = if dry_hops is some(bill) { estimates.dry_hop_oil(bill) } else { none }
 
   <Figure
     text={units.milliliters(oil)}
-    on.click={explain(entry, "Dry-hop oil", bill => of_doses.dry_hop_oil(bill))}
+    on.click={explain(entry, dry_hops, "Dry-hop oil", bill => of_doses.dry_hop_oil(bill))}
   />
 }
