@@ -14,7 +14,18 @@ It's written in Stet, whose pages are experimental. It has only been tried in Ch
 2. **Lots:** paste a supplier's list from a spreadsheet or a CSV file, or add lots by hand. A preview shows how each row was read.
 3. **Compare:** read the columns, mix blends, and set the four weights. Each slider is colored by who wins along it, and says where the runner-up takes over. Press an underlined figure for its arithmetic.
 4. **Stretch:** compare three ways to spend the old stock, with the grams for each addition of each batch.
-5. **Estimates:** read the rules of thumb behind it all. They haven't been checked against real brews.
+5. **Plan:** press "Use this plan" on a Stretch card, then add fallbacks and a bittering lot. It gives the order and the brew sheets for the whole shortage, and prints them.
+6. **Estimates:** read the rules of thumb behind it all. They haven't been checked against real brews.
+
+## How a shortage is planned
+
+- **Choices.** A plan has a replacement, a pace, a stretch length, up to two fallbacks and perhaps a bittering lot. They're saved with the bench, and "Use this plan" replaces them all. Choosing a replacement that's already in the plan swaps the two. Removing a lot or a blend takes it out of the plan, and the rest move up. With no replacement left, there's no plan.
+- **Batches.** There are as many as "Batches to cover", even if that cuts the stretch short. The old hop is spent as on Stretch, and one replacement makes up the rest of each batch. When a whole batch doesn't fit what's left, the next fallback with which it fits takes over for good. If there's none, the plan stops, and names the lots that were short for the last one tried. An unknown stock is never drawn on.
+- **Passed over.** A replacement that lacks a lab figure for one of its additions isn't tried, and Plan names the figure, even if its turn never comes. If all are passed over, the plan covers no batch.
+- **Bittering lot.** It supplies all of every boil addition longer than 20 minutes, in every batch, matched on alpha acid. The pace then spends the old hop as if the other additions were the whole recipe. It counts in aroma, beer lost and cost, and may also be a replacement or in one. The plan stops if it runs out or lacks alpha acid. With no long boil, or only one of 0 g, it's unused.
+- **Order.** It has each lot on offer that the batches use, to the gram. A line's cost is rounded to the cent once, and the total adds up the lines. A missing price makes its line's cost, the total and the cost per liter unknown. The old hop isn't ordered, but counts in the cost per liter, as on Stretch.
+- **Largest step.** Steps start from the house beer and include changes of replacement, and if one is unknown, so is the largest. A plan that stops gives the figures of the batches that it covers, even if it isn't off the old hop by then.
+- **Brew sheets.** Consecutive batches with the same grams share a sheet. A printout has the beer's name, the coverage, the order and the sheets, and no controls.
 
 ## The rules that it keeps
 
@@ -55,7 +66,7 @@ The rest is only tested: the aroma, loss and cost figures, which are compared wi
 - Bitterness and dry-hop oil are each shown, with their arithmetic, whenever the doses and lab figures that they need are known, even if the candidate isn't ranked.
 - Points are measured against the house beer, so adding a lot never reorders the others. Candidates that tie share a rank. With every weight at 0, a column that could be ranked shows "–" for its rank and its score, and one that's "Not ranked" keeps that, and its reason.
 - The old hop's price and the other costs may be 0. The par for cost, which earns 50 points, is what hops add to the house beer's cost per liter, or 0.010 if that's more, in any currency.
-- A blend has 2 to 4 of the lots on offer, in whole percents. The old hop is mixed in on the Stretch screen alone. Removing a lot removes its blends.
+- A blend has 2 to 4 of the lots on offer, in whole percents. The old hop is mixed in on Stretch and Plan alone. Removing a lot removes its blends.
 - A pasted row whose figure and rating cells are all blank, such as a title, never adds or changes a lot. It's left out, and reported with its line number unless the whole row is empty. Text in an ignored column doesn't count, and a cell that says "n/a", "pending" or the like isn't blank.
 - In any other row, a name that's already there updates that lot. A blank cell makes its figure unknown, and a column that's absent leaves it alone. A row with a doubtful cell, such as a range or a weight in pounds, is left out and reported.
 - A pasted row with no headings is read in the order of the Lots table, and leaves the ratings alone unless it has one. One known word, such as "Price", makes a row of words the headings. If none of a list's first headings is known, its rows are left out. A later table with no known heading is read under the earlier one's, so check the preview.
@@ -64,7 +75,7 @@ The rest is only tested: the aroma, loss and cost figures, which are compared wi
 - The currency is only a sign, and nothing is converted.
 - Saving a lot writes only the fields that were changed, so another tab's changes to the rest are kept. The browser asks before you leave the page with anything unsaved.
 - If a save fails, the change stays on the page, a notice says that saving failed, and nothing says that it was saved.
-- Undo covers the recipe, the lots and the blends, but not the weights. It's cleared by a reload, or by a change in another tab.
+- Undo covers the recipe, the lots, the blends and the plan's choices, but not the weights. It's cleared by a reload, or by a change in another tab.
 - Escape drops a dialog's entries, as Cancel does.
 - Stretch follows the best candidate that can be dosed, until one is chosen there. So a weight can change whose grams are shown, though not what's in anyone's plan.
 - The browser's storage is the only copy, and there's no export. A browser that's killed can lose its last minute of saves. A saved bench that can't be read is set aside under the key `bench.unread`, which the page can't open.
