@@ -31,6 +31,39 @@ test "a saved bench that can't be read is owned up to" {
   expect tab.has_text(css("main [role=alert]"), "couldn’t be read")
 }
 
+// The page wrote this before it had plans. It's the example, with the beer renamed.
+const bench_before_plans: List<Text> = [
+  `{"recipe":{"name":"Lock Keeper","liters":2000,"gravity":1.050,"other_costs":1150.00,`,
+  `"currency":"dollar","batches_needed":12,"hop":{"name":"Lodestar","alpha":11.50,"oil":2.00,`,
+  `"stock":38.00,"price":32.00,"ratings":[4.5,3.0,2.0,1.5,1.0,2.5]},"additions":[`,
+  `{"stage":"boil","minutes":60,"grams":1200},{"stage":"boil","minutes":10,"grams":1500},`,
+  `{"stage":"whirlpool","minutes":20,"grams":4000},{"stage":"dry_hop","minutes":0,"grams":8000}]},`,
+  `"lots":[{"id":1,"name":"Sunfleck","alpha":13.80,"oil":2.60,"stock":150.00,"price":48.00,`,
+  `"ratings":[3.5,4.5,3.0,1.0,0.5,1.0]},{"id":2,"name":"Tidewater","alpha":9.20,"oil":1.40,`,
+  `"stock":220.00,"price":30.00,"ratings":[4.0,1.5,1.0,1.0,2.0,4.0]},{"id":3,`,
+  `"name":"Parson’s Gold","alpha":5.90,"oil":0.90,"stock":400.00,"price":17.00,`,
+  `"ratings":[4.0,2.0,1.5,2.5,1.5,2.0]},{"id":4,"name":"Quillon","alpha":12.40,"stock":300.00,`,
+  `"price":24.00,"ratings":[4.5,3.0,2.0,1.5,1.0,2.0]},{"id":5,"name":"Ironbark","alpha":16.50,`,
+  `"oil":3.10,"stock":180.00,"price":29.00,"ratings":[3.0,1.5,1.0,0.5,2.0,4.5]},{"id":6,`,
+  `"name":"Foxfire","alpha":12.10,"oil":2.20,"stock":55.00,"price":36.00,`,
+  `"ratings":[4.5,3.0,2.5,1.5,1.0,2.0]}],"blends":[{"id":7,"ingredients":[`,
+  `{"lot_id":1,"share":40},{"lot_id":2,"share":60}]}],"next_id":8}`,
+]
+
+test "a bench that was saved before there were plans opens whole, with no plan" {
+  tab = open_tab("/")
+  tab.store(:local, "bench", bench_before_plans.join(""))
+  tab.reload()
+  expect tab.count(css("main [role=alert]")) == 0
+  expect tab.texts(css(".masthead p")) == ["Replacing Lodestar in Lock Keeper"]
+
+  // It's called the example only if every figure is the example's, and there's no plan.
+  tab.click("Recipe")
+  tab.type("Beer", "Towpath Pale")
+  tab.press("enter")
+  expect tab.has_text(css(".masthead p"), "invented example")
+}
+
 test "every screen fits a phone" {
   tab = open_tab("/")
   tab.resize(360, 740)

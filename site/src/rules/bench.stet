@@ -3,6 +3,7 @@ import json { Json }
 import unicode
 import ./appraisal { Appraisal, Candidate }
 import ./blend { Blend, Ingredient, has_no_repeats, mixes, name_of }
+import ./choices { Choice, Choices }
 import ./dosing { Part }
 import ./hops { Lot, have_own_ids }
 import ./matching { are_replacements }
@@ -15,11 +16,14 @@ pub type Bench {
   pub readonly lots: List<Lot>,
   pub readonly blends: List<Blend>,
   pub readonly next_id: Int,
+  pub readonly plan: Choices? = none,
 }
   // Stock is counted by id, so two lots that shared one would be taken for the same hops.
   claim are_told_apart(@lots, @blends, @next_id)
   // No blend names a lot twice.
   claim every mix in @blends { has_no_repeats(mix.ingredients) }
+  // The plan names nothing that has been removed.
+  claim if @plan is some(chosen) { names_only(chosen, @lots, @blends) }
 
 pub Bench is Json
 
@@ -32,6 +36,26 @@ fn are_told_apart(lots: [Lot], blends: [Blend], next_id: Int) -> Bool {
   are_counted and have_own_ids(lots) and every at, mix in blends {
     lots.all(lot => lot.id != mix.id) and every earlier in 0..at { blends[earlier].id != mix.id }
   }
+}
+
+fn is_on_offer(id: Int, lots: [Lot], blends: [Blend]) -> Bool {
+  lots.any(lot => lot.id == id) or blends.any(mix => mix.id == id)
+}
+
+fn names_only(chosen: Choices, lots: [Lot], blends: [Blend]) -> Bool {
+  chosen.replacement_ids.all(id => is_on_offer(id, lots, blends))
+    and (chosen.bittering_id is none or lots.any(lot => lot.id == chosen.bittering_id))
+}
+
+// The plan without whatever isn't among these lots and blends. It needs a replacement to be one.
+fn narrowed(plan: Choices?, lots: [Lot], blends: [Blend]) -> Choices? {
+  claim if result is some(left) { names_only(left, lots, blends) }
+
+  chosen = try plan
+  replacement_ids = chosen.replacement_ids.filter(id => is_on_offer(id, lots, blends))
+  if replacement_ids.is_empty() { return none }
+  bittering_id = lots.first_where(lot => lot.id == chosen.bittering_id)?.id
+  Choices { ..chosen, replacement_ids, bittering_id }
 }
 
 pub fn Bench.new(
@@ -128,15 +152,17 @@ pub fn Bench.save_edits(edit self, opened: Lot, edited: Lot) {
   @save_lot(lot)
 }
 
-// Removes a lot or a blend. A blend goes with any of its lots.
+// Removes a lot or a blend. A blend goes with any of its lots, and both leave the plan.
 pub fn Bench.remove(edit self, id: Int) {
   @lots.retain(lot => lot.id != id)
   @blends.retain(mix => mix.id != id and not mix.has_lot(id))
+  @plan = narrowed(@plan, @lots, @blends)
 }
 
 pub fn Bench.remove_all(edit self) {
   @lots.clear()
   @blends.clear()
+  @plan = none
 }
 
 pub fn Bench.save_blend(edit self, take mix: Blend) {
@@ -148,6 +174,15 @@ pub fn Bench.save_blend(edit self, take mix: Blend) {
     mix.id = @new_id()
     @blends.push(mix)
   }
+}
+
+// Replaces any earlier plan. Another tab may just have removed something that it names.
+pub fn Bench.use_plan(edit self, take chosen: Choices) { @plan = narrowed(chosen, @lots, @blends) }
+
+pub fn Bench.choose(edit self, choice: Choice) {
+  var chosen = copy @plan else return
+  chosen.apply(choice)
+  @use_plan(chosen)
 }
 
 // Appraises a mix that needn't be on the bench.

@@ -73,3 +73,38 @@ test "the columns follow any run of edits, and an id is never given out again" (
     expect Map.of(found, it => (it.id, it.parts.map(part => part.lot.id))) == model
   }
 }
+
+const full_plan = Choices { replacement_ids: [1, 3, 2], pace: :even, span: 4, bittering_id: 1 }
+
+fn planned() -> Bench {
+  var bench = stocked
+  bench.use_plan(full_plan)
+  bench
+}
+
+test "a plan is saved with the bench, and is refused if it names what isn't there" {
+  saved = json.encode(planned())
+  expect json.try_decode<Bench>(saved)?.plan == full_plan
+  (sound, damaged) =
+    each(("[1,3,2]", "[1,9]"), ("[1,3,2]", "[]"), (`"bittering_id":1`, `"bittering_id":3`))
+  expect json.try_decode<Bench>(saved.replace(sound, damaged)) is none
+}
+
+test "what's removed leaves the plan, and the rest move up" {
+  var bench = planned()
+  bench.remove(3)
+  expect bench.plan == Choices { ..full_plan, replacement_ids: [1, 2] }
+  bench.remove(1)
+  expect bench.plan == Choices { ..full_plan, replacement_ids: [2], bittering_id: none }
+  bench.remove(2)
+  expect bench.plan is none
+}
+
+test "a lot takes its blends out of the plan, and removing all leaves no plan" {
+  var bench = planned()
+  bench.remove(2)
+  expect bench.plan == Choices { ..full_plan, replacement_ids: [1] }
+  bench.remove_all()
+  bench.choose(:pace(:taper))
+  expect bench.plan is none
+}
