@@ -40,16 +40,28 @@ pub fn kept_grams(recipe: Recipe, addition: Addition, allowance: Int) -> Int {
 }
 
 // With the old hop counted in, the doses match the house beer, and a blend keeps its shares.
-spec fn is_topped_up(hop: HouseHop, additions: [Addition], parts: [Part], doses: [Dose]) -> Bool {
+pub spec fn is_topped_up(
+  hop: HouseHop,
+  additions: [Addition],
+  parts: [Part],
+  doses: [Dose],
+) -> Bool {
   is_on_target(hop, additions, parts, doses)
     and if are_replacements(parts) { is_split_by_shares(additions, parts, doses) }
 }
 
 // A batch in which the parts make up the bitterness and oil that the allowance doesn't bring.
-fn topped_up(recipe: Recipe, parts: [Part], allowance: Int) -> Bill? {
+pub fn topped_up(recipe: Recipe, parts: [Part], allowance: Int) -> Bill? {
   claim (result is not none) == can_be_dosed(recipe, parts)
   claim if result is some(batch) {
     is_topped_up(recipe.hop, recipe.additions, parts, batch.doses)
+  }
+
+  // It has no other lot in it, and none of the old hop without an allowance.
+  claim if result is some(batch) {
+    every dose in batch.doses {
+      (allowance != 0 and dose.lot == recipe.hop.lot()) or parts.any(part => dose.lot == part.lot)
+    }
   }
 
   var doses = List<Dose>()
