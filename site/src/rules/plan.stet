@@ -4,7 +4,7 @@ import ./hops { Lot, have_own_ids, in_grams }
 import ./stock { can_supply, drawn }
 
 // A stock that's unknown can't be drawn on.
-fn available(lot: Lot) -> Int { in_grams(lot.stock else 0) }
+pub fn available(lot: Lot) -> Int { in_grams(lot.stock else 0) }
 
 // Other files can't write these fields, so `add` is the only way for a batch to get in.
 pub type Plan { pub readonly lots: List<Lot>, pub readonly batches: List<Bill> }

@@ -1,11 +1,20 @@
 // What it means to stay within a lot's stock, for the claims to judge by. Nothing here calls
 // `grams_of` or `in_grams`, so a slip in those can't change these too.
+import ./batch { Batch }
+import ./brew_book { Sheet }
 import ./dosing { Bill }
 import ./hops { Lot }
 
 // The grams that a batch takes from a lot.
 pub spec fn drawn(bill: Bill, lot: Lot) -> Int {
   bill.doses.filter(dose => dose.lot.id == lot.id).sum(dose => dose.grams)
+}
+
+pub spec fn drawn_by(batch: Batch, lot: Lot) -> Int { batch.additions.sum(hops => drawn(hops, lot)) }
+
+// The grams that the brewhouse takes from a lot, if it follows each sheet once for each batch on it.
+pub spec fn weighed_out(sheets: [Sheet], lot: Lot) -> Int {
+  sheets.sum(sheet => (sheet.run.last - sheet.run.first + 1) * drawn_by(sheet.batch, lot))
 }
 
 // Stock is counted in hundredths of a kilo, and a gram is a thousandth of one. A stock that's
