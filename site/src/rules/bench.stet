@@ -9,6 +9,7 @@ import ./hops { Lot, have_own_ids }
 import ./matching { are_replacements }
 import ./recipe { Recipe, house_id }
 import ./scale { Scale }
+import ./schedule { Lineup }
 
 // Lots and blends take their ids from the one counter, so an id also names a candidate.
 pub type Bench {
@@ -96,7 +97,7 @@ fn Bench.blended(self, id: Int, mix: [Ingredient]) -> Candidate? {
   Candidate { id, name: name_of(parts), parts }
 }
 
-fn Bench.candidates(self) -> List<Candidate> {
+pub fn Bench.candidates(self) -> List<Candidate> {
   claim every candidate in result { are_replacements(candidate.parts) }
   claim every candidate in result { candidate.parts.all(part => @lots.has(part.lot)) }
 
@@ -113,6 +114,24 @@ pub fn Bench.field(self) -> List<Appraisal> {
 
   measure = Scale.of(@recipe) else return []
   @candidates().map(candidate => Appraisal(@recipe, measure, candidate))
+}
+
+// This is none if there's no plan.
+pub fn Bench.lineup(self) -> Lineup? {
+  // Its lots are just as they were entered, with no gap filled in and no stock added.
+  claim if result is some(found) {
+    found.replacements.all(it => it.parts.all(part => @lots.has(part.lot)))
+      and if found.bittering is some(lot) { @lots.has(lot) }
+  }
+
+  chosen = try @plan
+  offered = @candidates()
+  Lineup {
+    replacements: chosen.replacement_ids.filter_map(id => offered.first_where(it => it.id == id)),
+    pace: chosen.pace,
+    span: chosen.span,
+    bittering: @lots.first_where(lot => lot.id == chosen.bittering_id),
+  }
 }
 
 // The house hop, appraised as if it were a candidate.

@@ -4,6 +4,8 @@ import ./appraisal { Appraisal, Candidate }
 import ./hops { Lot }
 import ./scale { Scale }
 import ./recipe { Addition, HouseHop, Recipe }
+import ./schedule { Lineup }
+import ./stretch { Pace }
 
 pub const pale = Recipe {
   name: "Test Pale",
@@ -63,3 +65,8 @@ pub fn appraised(parts: [Part]) -> Appraisal {
 }
 
 pub fn field_of(lots: [Lot]) -> List<Appraisal> { lots.map(lot => appraised(alone(lot))) }
+
+// Each lot is a replacement by itself, and the stretch is over 4 batches.
+pub fn lineup_of(lots: [Lot], pace: Pace = :taper, bittering: Lot? = none) -> Lineup {
+  Lineup { replacements: lots.map(lot => Candidate.of(lot)), pace, span: 4, bittering }
+}
