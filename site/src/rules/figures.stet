@@ -45,9 +45,11 @@ pub fn packaged(recipe: Recipe, bill: Bill) -> Hundredths {
   Hundredths(recipe.liters) - beer_lost(recipe, bill)
 }
 
-pub fn lot_cost(bill: Bill, lot: Lot) -> Hundredths? {
-  Hundredths.units((try lot.price).units * bill.grams_of(lot)).div(1000, :half_up)
+pub fn cost_of(lot: Lot, grams: Int) -> Hundredths? {
+  Hundredths.units((try lot.price).units * grams).div(1000, :half_up)
 }
+
+pub fn lot_cost(bill: Bill, lot: Lot) -> Hundredths? { cost_of(lot, bill.grams_of(lot)) }
 
 pub fn batch_cost(recipe: Recipe, bill: Bill) -> Hundredths? {
   claim if bill.has_one_lot_per_id() {
