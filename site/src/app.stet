@@ -12,6 +12,7 @@ import ./views/lot_form { LotDialog }
 import ./views/lots { Lots }
 import ./views/method { Method }
 import ./views/paste { PasteDialog }
+import ./views/plan { Plan }
 import ./views/recipe_form { RecipeForm }
 import ./views/stretch { Stretch }
 import ./views/unsaved { Unsaved }
@@ -19,12 +20,19 @@ import ./views/unsaved { Unsaved }
 table Screen | label: Str {
   compare    | "Compare"
   stretch    | "Stretch"
+  plan       | "Plan"
   lots       | "Lots"
   recipe     | "Recipe"
   method     | "Estimates"
 }
 
 var screen = Screen.compare
+
+// The button that led here has gone, and on a phone it was far down the page.
+fn open_plan() {
+  @screen = :plan
+  Window.focus(plan.title_id)
+}
 
 view Page() {
   <div class="page">
@@ -38,7 +46,8 @@ view Page() {
       <tabs.Panel id="screens">
         match @screen {
           :compare => <Compare/>
-          :stretch => <Stretch/>
+          :stretch => <Stretch on.planned={open_plan()}/>
+          :plan => <Plan on.start={@screen = :stretch}/>
           :lots => <Lots/>
           :recipe => <RecipeForm/>
           :method => <Method/>

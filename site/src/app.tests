@@ -56,6 +56,8 @@ test "a bench that was saved before there were plans opens whole, with no plan" 
   tab.reload()
   expect tab.count(css("main [role=alert]")) == 0
   expect tab.texts(css(".masthead p")) == ["Replacing Lodestar in Lock Keeper"]
+  tab.click("Plan")
+  expect tab.is_visible("There’s no plan yet")
 
   // It's called the example only if every figure is the example's, and there's no plan.
   tab.click("Recipe")
@@ -76,7 +78,7 @@ test "every screen fits a phone" {
 test "the page survives random use from any screen" {
   set_time_limit(180s)
   tab = open_tab("/")
-  tab.click(Screen.all[each(0..4)].label)
+  tab.click(Screen.all[each(0..5)].label)
   tab.run_random_steps(40)
 }
 

@@ -1,4 +1,5 @@
 // How each kind of amount is written.
+import ./brew_book { Run }
 import ./dosing { Dose }
 import ./figures { Figures }
 import ./hops { Fact, Hundredths, Lot, Thousandths }
@@ -31,6 +32,11 @@ pub fn figure(found: Figures, criterion: Criterion, currency: Currency) -> Text?
 
 pub fn doses(weighed: [Dose]) -> Text {
   "{weighed.map(dose => dose.grams.with_commas()).join(" + ")} g"
+}
+
+pub fn batches(run: Run) -> Text {
+  if run.count() == 1 { return "Batch {run.first.with_commas()}" }
+  "Batches {run.first.with_commas()}–{run.last.with_commas()}"
 }
 
 pub fn ibu(amount: F64?) -> Text? { "{(try amount).to_fixed(1)} IBU" }

@@ -1,3 +1,4 @@
+.plan { display: flex; flex-direction: column }
 .shown { border-color: var(--tint); box-shadow: 0 0 0 1px var(--tint) }
 header { display: flex; align-items: center; gap: 0.5rem }
 header button { margin-left: auto }
@@ -19,9 +20,10 @@ dl {
   grid-template-columns: minmax(0, 1fr) auto;
   align-items: baseline;
   gap: 0 0.5rem;
-  margin: 0;
+  margin: 0 0 0.5rem;
 }
 
 dt { margin: 0; color: var(--muted-foreground); font-weight: 400; overflow-wrap: anywhere }
 dd { margin: 0; font-variant-numeric: tabular-nums; text-align: right }
 .headline { font: 700 1.3rem var(--font-heading) }
+.use { width: 100%; margin-top: auto }

@@ -10,7 +10,8 @@ import ./radar { Radar }
 import ./unsaved { Unsaved }
 
 fn restore_example() {
-  question = "Replace your recipe, lots and blends with the example?"
+  also = if store.bench.plan is none { "" } else { " Your plan goes too." }
+  question = "Replace your recipe, lots and blends with the example?{also}"
   if await dialog.confirm(question, accept: "Replace them", is_destructive: true) {
     store.change(it => it = example_bench())
   }

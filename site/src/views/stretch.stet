@@ -1,5 +1,6 @@
 // Three ways to spend the old stock, side by side, and the batches of the one that's chosen.
 import ../rules/appraisal { Candidate }
+import ../rules/choices { Choices }
 import ../rules/stretch {
   Changeover, Pace, Span, gentlest, gentlest_span, longest_span, shortest_span,
 }
@@ -20,7 +21,7 @@ live usable = store.places
   .filter(entry => entry.bill is not none)
   .map(entry => entry.candidate)
 
-pub view Stretch() {
+pub view Stretch(on.planned) {
   <div class="screen">
     <header class="screen-title">
       <hgroup>
@@ -38,7 +39,10 @@ pub view Stretch() {
       </hgroup>
     </header>
     if @usable.first() is some(best) {
-      <Plans candidate={@usable.first_where(it => it.id == @chosen_id) else best}/>
+      <Plans
+        candidate={@usable.first_where(it => it.id == @chosen_id) else best}
+        on.planned={on.planned()}
+      />
     } else {
       <p class="panel">
         "Nothing on offer can be dosed yet. The Compare tab shows what’s missing."
@@ -47,13 +51,19 @@ pub view Stretch() {
   </div>
 }
 
-view Plans(candidate: Candidate) {
+view Plans(candidate: Candidate, on.planned) {
   live suggested = gentlest_span(store.recipe, candidate.parts)
   live span: Span = @chosen_span else @suggested
   live options =
     Pace.all.filter_map(pace => Changeover.of(store.recipe, candidate.parts, pace, @span))
   live best_pace = gentlest(store.recipe, @options)
   live ceiling = plan_card.highest_difference(@options)
+
+  fn use_plan(pace: Pace) {
+    chosen = Choices { replacement_ids: [candidate.id], pace, span: @span }
+    store.change(it => it.use_plan(chosen))
+    on.planned()
+  }
 
   <div class="panel choices">
     <label>
@@ -87,6 +97,7 @@ view Plans(candidate: Candidate) {
         is_gentlest={@best_pace == option.pace}
         is_shown={@shown_pace == option.pace}
         on.show={@shown_pace = option.pace}
+        on.use={use_plan(option.pace)}
       />
     }
   </div>

@@ -1,0 +1,42 @@
+import test_tabs { css, open_tab }
+import ./planning { coverage_lines, edit_lot, edit_recipe, open_plan, the_blend }
+
+with test_tabs
+
+test "Plan says how to start, and a card on Stretch opens it" {
+  tab = open_tab("/")
+  tab.click("Plan")
+  expect tab.is_visible("To start one, press “Use this plan” on one of the cards on Stretch.")
+  tab.click("Go to Stretch")
+  tab.click("Use this plan: Taper")
+  expect tab.is_focused(css("h2", text: "The plan for Towpath Pale"))
+  expect coverage_lines(tab) == ["It covers 12 of 12 batches", "{the_blend} takes batches 1–12."]
+}
+
+test "the coverage follows the recipe and the lots" {
+  tab = open_plan("Foxfire")
+  edit_recipe(tab, "Batches to cover", "1000")
+  expect coverage_lines(tab) == [
+    "It covers 6 of 1,000 batches",
+    "Foxfire takes batches 1–6.",
+    "It stops before batch 7: there isn’t enough Foxfire.",
+  ]
+  edit_recipe(tab, "Batches to cover", "1")
+  expect coverage_lines(tab) == ["It covers 1 of 1 batch", "Foxfire takes batch 1."]
+  edit_lot(tab, "Foxfire", "Alpha acid, %", "")
+  expect coverage_lines(tab) == [
+    "It covers 0 of 1 batch",
+    "Foxfire is passed over for a missing lab figure: alpha acid in Foxfire.",
+    "It stops before batch 1: no replacement can be dosed.",
+  ]
+}
+
+test "restoring the example warns that the plan goes too" {
+  tab = open_plan("Foxfire")
+  tab.click("Recipe")
+  tab.click("Restore the example")
+  expect tab.screen().contains("with the example? Your plan goes too.")
+  tab.click("Replace them")
+  tab.click("Plan")
+  expect tab.is_visible("There’s no plan yet")
+}
