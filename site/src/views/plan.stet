@@ -2,6 +2,7 @@
 import ../rules/schedule { Lineup, Schedule }
 import ../store
 import ./coverage { Coverage }
+import ./plan_choices { PlanChoices }
 
 pub const title_id = "plan-title"
 
@@ -16,7 +17,8 @@ pub view Plan(on.start) {
         </h2>
       </hgroup>
     </header>
-    if @lineup is some(lineup) {
+    if store.bench.plan is some(chosen) and @lineup is some(lineup) {
+      <PlanChoices chosen={chosen}/>
       <Planned lineup={lineup}/>
     } else {
       <p class="panel row">
