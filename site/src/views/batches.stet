@@ -15,7 +15,7 @@ import ./figure { Figure, show_working }
 data Line { at: Size, name: Text }
 pub Line is fields.Fields
 
-fn figure_column(field: Str, label: Str) -> Column {
+pub fn figure_column(field: Str, label: Str) -> Column {
   data_table.column(field, label, width: 130, numeric: true, has_data: false)
 }
 

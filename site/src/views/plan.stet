@@ -2,6 +2,7 @@
 import ../rules/schedule { Lineup, Schedule }
 import ../store
 import ./coverage { Coverage }
+import ./order { OrderPanel }
 import ./plan_choices { PlanChoices }
 
 pub const title_id = "plan-title"
@@ -33,4 +34,5 @@ view Planned(lineup: Lineup) {
   live planned = Schedule.of(store.recipe, lineup)
 
   <Coverage planned={@planned} bittering={lineup.bittering}/>
+  <OrderPanel book={@planned.book}/>
 }

@@ -39,3 +39,11 @@ pub fn remove_lot(tab: BrowserTab, name: Str) {
 }
 
 pub fn coverage_lines(tab: BrowserTab) -> List<Text> { tab.texts(css(".coverage > *")) }
+
+// Each line has the lot, its kilograms, their cost and what's left.
+pub fn order_lines(tab: BrowserTab) -> List<Text> {
+  tab.texts(css(".order tr:has(.figure) td")).chunks(4).map(cells => cells.join(" | "))
+}
+
+// The total, the old hop that's used and left, the cost per liter and the largest step.
+pub fn plan_totals(tab: BrowserTab) -> List<Text> { tab.texts(css(".order dd")) }

@@ -10,7 +10,7 @@ import ./of_doses
 import ./of_figures
 import ./working { Step, Working, term }
 
-const step_method = "A step is how far a batch’s aroma is from the batch before, which is what a regular would notice. The first is measured from the house beer."
+pub const step_method = "A step is how far a batch’s aroma is from the batch before, which is what a regular would notice. The first is measured from the house beer."
 
 pub fn step(recipe: Recipe, option: Changeover, at: Size) -> Working {
   found = step_to(recipe, option, at)

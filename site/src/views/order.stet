@@ -1,0 +1,107 @@
+// What to order for a plan, and the whole plan's figures.
+import fields
+import extra/data_table { Column }
+import ../rules/brew_book { BrewBook }
+import ../rules/order { Order, Purchase }
+import ../rules/plan_figures
+import ../rules/units
+import ../store
+import ../workings/of_orders
+import ./batches { figure_column }
+import ./figure { Figure, show_working }
+
+const subject = "The whole plan"
+
+data Line { at: Size, name: Text }
+pub Line is fields.Fields
+
+live columns: List<Column> = [
+  data_table.column("name", "Lot", sortable: false),
+  figure_column("used", "To order"),
+  figure_column("cost", "Cost"),
+  figure_column("left", "Stock left"),
+]
+
+pub view OrderPanel(book: BrewBook) {
+  live bought = Order.of(book)
+  live lines =
+    List.filled_by(@bought.purchases.size, at => Line { at, name: @bought.purchases[at].lot.name })
+  live table = data_table.table(@lines, line => "{line.at}", @columns, is_paged: false)
+
+  <section class="panel stack order">
+    <h3>"Order"</h3>
+    <data_table.Table table={@table} label="Order" empty="There’s nothing to order.">
+      view cell(line, field) {
+        purchase = @bought.purchases.get(line.at) else return
+        <Cell book={book} purchase={purchase} field={field}/>
+      }
+    </data_table.Table>
+    <Totals book={book} bought={@bought}/>
+  </section>
+}
+
+view Cell(book: BrewBook, purchase: Purchase, field: Str) {
+  currency = store.recipe.currency
+
+  match field {
+    "used" => <Figure
+      text={units.grams_as_kilos(purchase.grams)}
+      on.click={show_working(subject, of_orders.used(book, purchase.lot))}
+    />
+    "cost" => <Figure
+      text={purchase.cost().map(it => units.money(it, currency))}
+      on.click={show_working(subject, of_orders.cost(purchase, currency))}
+    />
+    "left" => <Figure
+      text={units.grams_as_kilos(purchase.grams_left)}
+      on.click={show_working(subject, of_orders.left(book, purchase.lot))}
+    />
+    else => "{purchase.lot.name}"
+  }
+}
+
+view Total(label: Str, children: view()) {
+  <div><dt>{label}</dt><dd>children()</dd></div>
+}
+
+view Totals(book: BrewBook, bought: Order) {
+  (beer, old_hop) = (store.recipe, store.recipe.hop.lot())
+
+  <dl>
+    <Total label="Total cost">
+      <Figure
+        text={bought.total().map(it => units.money(it, beer.currency))}
+        on.click={show_working(subject, of_orders.total(bought, beer.currency))}
+      />
+    </Total>
+    <Total label="{old_hop.name} used">
+      <Figure
+        text={units.grams_as_kilos(book.grams_used(old_hop))}
+        on.click={show_working(subject, of_orders.used(book, old_hop))}
+      />
+    </Total>
+    <Total label="{old_hop.name} left">
+      <Figure
+        text={units.grams_as_kilos(book.grams_left(old_hop))}
+        on.click={show_working(subject, of_orders.left(book, old_hop))}
+      />
+    </Total>
+    if not book.sheets.is_empty() {
+      <Total label="Cost per liter">
+        <Figure
+          text={plan_figures.cost_per_liter(beer, book.sheets)
+            .map(it => units.money(it, beer.currency))}
+          on.click={show_working(subject, of_orders.cost_per_liter(beer, book.sheets))}
+        />
+      </Total>
+      <Total label="Largest step in aroma">
+        largest = plan_figures.largest_step(beer, book.sheets)
+        <Figure
+          text={largest?.size.text()}
+          on.click={show_working(subject, of_orders.largest_step(beer, book.sheets))}
+        />
+        if largest is some(step) { <small>" at batch {step.batch_number.with_commas()}"</small> }
+      </Total>
+    }
+  </dl>
+}

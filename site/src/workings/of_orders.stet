@@ -1,0 +1,129 @@
+// The arithmetic of an order, and of the whole plan's figures. It goes a brew sheet at a time.
+import ../rules/brew_book { BrewBook, Sheet }
+import ../rules/figures
+import ../rules/hops { Lot }
+import ../rules/order { Order, Purchase }
+import ../rules/plan_figures
+import ../rules/recipe { Currency, Recipe }
+import ../rules/units
+import ./of_figures
+import ./of_plans { step_method }
+import ./working { Step, Working, term }
+
+fn money<D: Decimal>(amount: D?, currency: Currency) -> Text? { units.money(try amount, currency) }
+
+fn added_up(label: Str, steps: [Step], result: Text?) -> Step {
+  sum = if steps.is_empty() { "nothing" } else { steps.map(step => term(step.result)).join(" + ") }
+  Step { label, sum, result }
+}
+
+pub fn used(book: BrewBook, lot: Lot) -> Working {
+  var steps = List<Step>()
+  for sheet in book.sheets {
+    doses = sheet.batch.bill().doses.filter(dose => dose.lot.id == lot.id)
+    if doses.is_empty() { continue }
+    steps.push(Step {
+      label: units.batches(sheet.run),
+      sum: "{sheet.run.count().with_commas()} × ({units.doses(doses)})",
+      result: units.grams_as_kilos(sheet.run.count() * sheet.batch.grams_of(lot)),
+    })
+  }
+
+  answer = units.grams_as_kilos(book.grams_used(lot))
+  steps.push(added_up("All the sheets", steps, answer))
+  method = "This adds up all that the brew sheets weigh out of it, for every addition of every batch."
+  Working { title: "{lot.name} used", answer, method, steps }
+}
+
+pub fn left(book: BrewBook, lot: Lot) -> Working {
+  answer = units.grams_as_kilos(book.grams_left(lot))
+  stock = term(lot.stock.map(it => units.kilos(it)))
+  sum = "{stock} − {units.grams_as_kilos(book.grams_used(lot))}"
+  Working {
+    title: "{lot.name} left",
+    answer,
+    method: "A lot has the one stock, however many jobs it has in the plan.",
+    steps: [Step { label: "Stock, less what’s used", sum, result: answer }],
+  }
+}
+
+fn cost_step(purchase: Purchase, currency: Currency) -> Step {
+  Step {
+    label: purchase.lot.name,
+    sum: "{units.grams_as_kilos(purchase.grams)} × {term(money(purchase.lot.price, currency))}",
+    result: money(purchase.cost(), currency),
+  }
+}
+
+pub fn cost(purchase: Purchase, currency: Currency) -> Working {
+  step = cost_step(purchase, currency)
+  method = "This is the kilograms times the price per kg, to the nearest cent."
+  Working { title: "Cost of {purchase.lot.name}", answer: step.result, method, steps: [step] }
+}
+
+pub fn total(bought: Order, currency: Currency) -> Working {
+  costs = bought.purchases.map(purchase => cost_step(purchase, currency))
+  answer = money(bought.total(), currency)
+  method = "This adds up the order’s lines. You already own the old hop, so it isn’t one of them."
+  Working { title: "Total cost", answer, method, steps: costs + [added_up("Total", costs, answer)] }
+}
+
+// One of a sheet's batches, first for its cost and then for the beer that it packages.
+fn batch_steps(recipe: Recipe, sheet: Sheet) -> (Step, Step) {
+  (bill, currency, run) = (sheet.batch.bill(), recipe.currency, units.batches(sheet.run))
+  hops = bill.lots().map(lot => term(money(figures.lot_cost(bill, lot), currency)))
+  outlay = Step {
+    label: "{run}: each lot and the other costs, for one batch",
+    sum: (hops + [units.money(recipe.other_costs, currency)]).join(" + "),
+    result: money(figures.batch_cost(recipe, bill), currency),
+  }
+
+  volume = Step {
+    label: "{run}: the liters less the beer lost, for one batch",
+    sum: "{recipe.liters.with_commas()} L − {units.liters(figures.beer_lost(recipe, bill))}",
+    result: units.liters(figures.packaged(recipe, bill)),
+  }
+
+  (outlay, volume)
+}
+
+pub fn cost_per_liter(recipe: Recipe, sheets: [Sheet]) -> Working {
+  var steps = List<Step>(), costs = List<Text>(), volumes = List<Text>()
+  for sheet in sheets {
+    (outlay, volume) = batch_steps(recipe, sheet)
+    costs.push("{sheet.run.count().with_commas()} × {term(outlay.result)}")
+    volumes.push("{sheet.run.count().with_commas()} × {term(volume.result)}")
+    steps += [outlay, volume]
+  }
+
+  spent = money(plan_figures.cost(recipe, sheets), recipe.currency)
+  packaged = units.liters(plan_figures.packaged(recipe, sheets))
+  answer = money(plan_figures.cost_per_liter(recipe, sheets), recipe.currency)
+  steps += [
+    Step { label: "The batches cost", sum: costs.join(" + "), result: spent },
+    Step { label: "They package", sum: volumes.join(" + "), result: packaged },
+    Step { label: "Per liter", sum: "{term(spent)} ÷ {packaged}", result: answer },
+  ]
+
+  method = "This is for all the batches that are covered, with the old stock at the price that you paid."
+  Working { title: "Cost per liter", answer, method, steps }
+}
+
+fn step_to(recipe: Recipe, sheets: [Sheet], at: Size) -> Step {
+  label = "Gaps in each note at batch {sheets[at].run.first.with_commas()}"
+  if plan_figures.profiles(recipe, sheets, at) is some((own, before)) {
+    return of_figures.gaps(label, own, before)
+  }
+
+  if recipe.total_grams() == 0 { return Step { label, sum: "there are no hops", result: none } }
+  Step { label, sum: "a rating or an oil figure is missing", result: none }
+}
+
+pub fn largest_step(recipe: Recipe, sheets: [Sheet]) -> Working {
+  Working {
+    title: "Largest step",
+    answer: plan_figures.largest_step(recipe, sheets)?.size.text(),
+    method: "{step_method} There’s no step between batches that share a sheet.",
+    steps: List.filled_by(sheets.size, at => step_to(recipe, sheets, at)),
+  }
+}
