@@ -10,9 +10,12 @@ pub spec fn drawn(bill: Bill, lot: Lot) -> Int {
   bill.doses.filter(dose => dose.lot.id == lot.id).sum(dose => dose.grams)
 }
 
-pub spec fn drawn_by(batch: Batch, lot: Lot) -> Int { batch.additions.sum(hops => drawn(hops, lot)) }
+pub spec fn drawn_by(batch: Batch, lot: Lot) -> Int {
+  batch.additions.sum(hops => drawn(hops, lot))
+}
 
-// The grams that the brewhouse takes from a lot, if it follows each sheet once for each batch on it.
+// The grams that the brewhouse takes from a lot, if it follows each sheet once for each batch on
+// it.
 pub spec fn weighed_out(sheets: [Sheet], lot: Lot) -> Int {
   sheets.sum(sheet => (sheet.run.last - sheet.run.first + 1) * drawn_by(sheet.batch, lot))
 }

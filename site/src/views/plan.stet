@@ -1,6 +1,7 @@
 // The plan for the whole shortage.
 import ../rules/schedule { Lineup, Schedule }
 import ../store
+import ./brew_sheets { BrewSheets }
 import ./coverage { Coverage }
 import ./order { OrderPanel }
 import ./plan_choices { PlanChoices }
@@ -35,4 +36,5 @@ view Planned(lineup: Lineup) {
 
   <Coverage planned={@planned} bittering={lineup.bittering}/>
   <OrderPanel book={@planned.book}/>
+  <BrewSheets sheets={@planned.book.sheets}/>
 }

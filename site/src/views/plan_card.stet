@@ -26,7 +26,14 @@ pub fn highest_difference(options: [Changeover]) -> F64 {
   highest
 }
 
-pub view PlanCard(option: Changeover, ceiling: F64, is_gentlest: Bool, is_shown: Bool, on.show, on.use) {
+pub view PlanCard(
+  option: Changeover,
+  ceiling: F64,
+  is_gentlest: Bool,
+  is_shown: Bool,
+  on.show,
+  on.use,
+) {
   <section class="panel plan" class.shown={is_shown} data-pace={option.pace.name}>
     <header>
       <h3>{option.pace.label}</h3>

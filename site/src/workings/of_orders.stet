@@ -31,7 +31,8 @@ pub fn used(book: BrewBook, lot: Lot) -> Working {
 
   answer = units.grams_as_kilos(book.grams_used(lot))
   steps.push(added_up("All the sheets", steps, answer))
-  method = "This adds up all that the brew sheets weigh out of it, for every addition of every batch."
+  method =
+    "This adds up all that the brew sheets weigh out of it, for every addition of every batch."
   Working { title: "{lot.name} used", answer, method, steps }
 }
 
@@ -105,7 +106,8 @@ pub fn cost_per_liter(recipe: Recipe, sheets: [Sheet]) -> Working {
     Step { label: "Per liter", sum: "{term(spent)} ÷ {packaged}", result: answer },
   ]
 
-  method = "This is for all the batches that are covered, with the old stock at the price that you paid."
+  method =
+    "This is for all the batches that are covered, with the old stock at the price that you paid."
   Working { title: "Cost per liter", answer, method, steps }
 }
 
@@ -115,7 +117,10 @@ fn step_to(recipe: Recipe, sheets: [Sheet], at: Size) -> Step {
     return of_figures.gaps(label, own, before)
   }
 
-  if recipe.total_grams() == 0 { return Step { label, sum: "there are no hops", result: none } }
+  if recipe.total_grams() == 0 {
+    return Step { label, sum: "there are no hops", result: none }
+  }
+
   Step { label, sum: "a rating or an oil figure is missing", result: none }
 }
 
