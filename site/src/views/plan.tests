@@ -1,4 +1,5 @@
 import test_tabs { css, open_tab }
+import ../rules/scale { Criterion }
 import ./planning { coverage_lines, edit_lot, edit_recipe, open_plan, the_blend }
 
 with test_tabs
@@ -39,4 +40,33 @@ test "restoring the example warns that the plan goes too" {
   tab.click("Replace them")
   tab.click("Plan")
   expect tab.is_visible("There’s no plan yet")
+}
+
+test "Plan is the same after a weight makes Foxfire win, and after a reload" {
+  tab = open_plan(the_blend)
+  before = tab.screen()
+  expect before.contains("$5,475.48")
+  tab.click("Compare")
+  tab.type("Weight on aroma", "100")
+  expect tab.is_visible("Foxfire is the best fit")
+  tab.reload()
+  tab.click("Plan")
+  expect tab.screen() == before.replace("[Undo]", "[Undo, disabled]")
+}
+
+test "no weight changes anything on Plan, even if Stretch was following the winner" {
+  set_time_limit(120s)
+  tab = open_tab("/")
+  tab.click("Stretch")
+  tab.click("Use this plan: Taper")
+  tab.type("Bittering lot", "Ironbark")
+  before = (tab.screen(), tab.texts(css("select")))
+  for criterion in Criterion.all {
+    for weight in ["100", "0"] {
+      tab.click("Compare")
+      tab.type("Weight on {criterion.noun}", weight)
+      tab.click("Plan")
+      expect (tab.screen(), tab.texts(css("select"))) == before
+    }
+  }
 }
