@@ -45,6 +45,18 @@ h1, h2, h3 { font-family: var(--font-heading); font-variant-numeric: lining-nums
   .masthead [role=tablist] { order: 1; width: 100%; margin: 0 }
 }
 
+/* Six tabs fit a phone only if they give up their spacing. */
+@media (max-width: 30rem) {
+  .masthead [role=tablist] { justify-content: space-between; gap: 0 }
+}
+
+@media print {
+  .unprinted, .page:has(.whole-plan) > .masthead { display: none !important }
+  :is(html, body):has(.whole-plan) { background: none; color-scheme: light }
+  .whole-plan .panel { break-inside: avoid }
+  .whole-plan .panel .figure { text-decoration: none }
+}
+
 .screen { display: grid; grid-template-columns: minmax(0, 1fr); gap: 0.9rem }
 .screen-title { display: flex; flex-wrap: wrap; align-items: center; gap: 0.5rem }
 .screen-title hgroup { flex: 1 1 22rem }

@@ -1,3 +1,4 @@
+hgroup { break-after: avoid }
 h3 { font-size: 1.25rem }
 h4 { margin: 0; font: 700 1.1rem var(--font-heading) }
 

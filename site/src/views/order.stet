@@ -56,7 +56,7 @@ view Cell(book: BrewBook, purchase: Purchase, field: Str) {
       text={units.grams_as_kilos(purchase.grams_left)}
       on.click={show_working(subject, of_orders.left(book, purchase.lot))}
     />
-    else => "{purchase.lot.name}"
+    else => <span class="lot">{purchase.lot.name}</span>
   }
 }
 

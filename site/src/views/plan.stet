@@ -1,4 +1,6 @@
 // The plan for the whole shortage.
+import icons { Icon }
+import ../rules/choices { Choices }
 import ../rules/schedule { Lineup, Schedule }
 import ../store
 import ./brew_sheets { BrewSheets }
@@ -18,10 +20,12 @@ pub view Plan(on.start) {
           if @lineup is none { "There’s no plan yet" } else { "The plan for {store.recipe.name}" }
         </h2>
       </hgroup>
+      if @lineup is not none {
+        <button class="unprinted" on.click={Window.print()}><Icon name={icons.printer}/>"Print"</button>
+      }
     </header>
     if store.bench.plan is some(chosen) and @lineup is some(lineup) {
-      <PlanChoices chosen={chosen}/>
-      <Planned lineup={lineup}/>
+      <Planned chosen={chosen} lineup={lineup}/>
     } else {
       <p class="panel row">
         <span>"To start one, press “Use this plan” on one of the cards on Stretch."</span>
@@ -31,10 +35,15 @@ pub view Plan(on.start) {
   </div>
 }
 
-view Planned(lineup: Lineup) {
+view Planned(chosen: Choices, lineup: Lineup) {
   live planned = Schedule.of(store.recipe, lineup)
 
-  <Coverage planned={@planned} bittering={lineup.bittering}/>
-  <OrderPanel book={@planned.book}/>
+  <div class="pair">
+    <div class="screen">
+      <PlanChoices chosen={chosen}/>
+      <Coverage planned={@planned} bittering={lineup.bittering}/>
+    </div>
+    <OrderPanel book={@planned.book}/>
+  </div>
   <BrewSheets sheets={@planned.book.sheets}/>
 }

@@ -9,7 +9,7 @@ live offered = store.bench.candidates()
 fn choose(choice: Choice) { store.change(it => it.choose(choice)) }
 
 pub view PlanChoices(chosen: Choices) {
-  <div class="panel fields choices">
+  <div class="panel fields choices unprinted">
     for at in 0..=max_fallbacks { <Replacement ids={chosen.replacement_ids} at={at}/> }
     <label class="short">
       "Pace"
