@@ -8,6 +8,8 @@ test "the estimates are stated on the page" {
   expect tab.is_visible("6 L per kg in the kettle, 12 L per kg of dry hops")
   expect tab.has_text(css("main"), "25% up to 5 minutes, 10% up to 20, and 2% beyond")
   expect tab.has_text(css("main"), "cost per liter, or 0.010 if that’s more, in any currency")
+  expect tab.has_text(css("main"), "the next fallback with which it fits takes over for good")
+  expect tab.has_text(css("main"), "all of every boil addition longer than 20 minutes")
 }
 
 test "the example says that it's one, and can be brought back" {

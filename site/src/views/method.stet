@@ -1,4 +1,5 @@
 // The estimates in words. Their numbers come from the rules, so the two can't drift apart.
+import ../rules/batch { long_boil_minutes }
 import ../rules/estimates { carry_over, soak, whirlpool_bittering }
 import ../rules/scale { aroma_par, least_cost_par }
 import ../rules/units
@@ -16,6 +17,7 @@ pub view Method() {
     <div class="topics">
       <Brewing/>
       <Judging/>
+      <Planning/>
     </div>
   </div>
 }
@@ -74,7 +76,28 @@ view Judging() {
     "any weight."
   </Topic>
   <Topic title="Stretching old stock" formula="a plan is as gentle as its largest step">
-    "A step is the aroma difference between one batch and the next. Each plan ends with a batch of "
-    "the replacement alone, or stops sooner if a lot would run out."
+    "A step is the aroma difference between one batch and the next. On Stretch, a plan ends with "
+    "a batch of the replacement alone, or stops sooner if a lot would run out."
+  </Topic>
+}
+
+view Planning() {
+  <Topic title="Planning the shortage" formula="the old hop + one replacement, in each batch">
+    "Plan has all your batches to cover, and spends the old hop as Stretch does. If a whole batch "
+    "doesn’t fit what’s left, the next fallback with which it fits takes over for good, or else the "
+    "plan stops. An unknown stock is never drawn on, and a replacement that can’t be dosed is passed "
+    "over. Steps start from the house beer and include changes of replacement. If one is unknown, so "
+    "is the largest."
+  </Topic>
+  <Topic title="The bittering lot" formula="a long boil’s grams × house alpha acid ÷ its own">
+    "It supplies all of every boil addition longer than {long_boil_minutes} minutes, and the pace "
+    "spends the old hop as if the other additions were the whole recipe. It counts in aroma, beer "
+    "lost and cost. Without its oil or ratings, the aroma is unknown. If it runs out or lacks alpha "
+    "acid, the plan stops."
+  </Topic>
+  <Topic title="The order" formula="all that the brew sheets weigh out × price">
+    "A lot has one line and one stock, however many jobs it has. Each cost is rounded to the cent, "
+    "and a missing price makes the total unknown. The old hop isn’t ordered, but it counts in the "
+    "cost per liter, which is what the covered batches cost over the liters that they package."
   </Topic>
 }

@@ -21,7 +21,9 @@ pub view Plan(on.start) {
         </h2>
       </hgroup>
       if @lineup is not none {
-        <button class="unprinted" on.click={Window.print()}><Icon name={icons.printer}/>"Print"</button>
+        <button class="unprinted" on.click={Window.print()}>
+          <Icon name={icons.printer}/>"Print"
+        </button>
       }
     </header>
     if store.bench.plan is some(chosen) and @lineup is some(lineup) {
