@@ -75,3 +75,14 @@ pub fn BrewBook.add(edit self, batch: Batch) {
     @sheets.push(Sheet { run: Run { first: number, last: number }, batch })
   }
 }
+
+pub proof fn weighs_out_no_other(book: BrewBook, other: Lot) {
+  claim book.lots.any(lot => lot.id == other.id) or weighed_out(book.sheets, other) == 0
+
+  if book.lots.any(lot => lot.id == other.id) { return }
+  prove every sheet in book.sheets {
+    every hops in sheet.batch.additions { stock.drawn(hops, other) == 0 }
+  }
+
+  prove every sheet in book.sheets { drawn_by(sheet.batch, other) == 0 }
+}

@@ -11,19 +11,20 @@ pub fn Purchase.cost(self) -> Hundredths? { figures.cost_of(@lot, @grams) }
 
 pub data Order { purchases: List<Purchase> }
 
-spec fn Order.grams_of(self, lot: Lot) -> Int {
-  @purchases.sum(it => if it.lot.id == lot.id { it.grams } else { 0 })
+spec fn ordered(purchases: [Purchase], lot: Lot) -> Int {
+  purchases.sum(it => if it.lot.id == lot.id { it.grams } else { 0 })
 }
 
 pub fn Order.of(book: BrewBook) -> Order {
   // Of any lot but the old hop, it has just what the sheets weigh out.
   claim every lot: Lot {
-    result.grams_of(lot) == if lot.id == house_id { 0 } else { weighed_out(book.sheets, lot) }
+    ordered(result.purchases, lot)
+      == if lot.id == house_id { 0 } else { weighed_out(book.sheets, lot) }
   }
 
   // It never asks for more than exists, and what's left is the rest of the stock.
   claim every it in result.purchases {
-    book.lots.has(it.lot) and can_supply(it.lot, result.grams_of(it.lot))
+    book.lots.has(it.lot) and can_supply(it.lot, ordered(result.purchases, it.lot))
   }
 
   claim every it in result.purchases {
@@ -31,11 +32,29 @@ pub fn Order.of(book: BrewBook) -> Order {
   }
 
   var purchases = List<Purchase>()
-  for lot in book.lots {
+  for at, lot in book.lots {
+    invariant every other: Lot {
+      is_done = other.id != house_id and book.lots[..at].any(it => it.id == other.id)
+      ordered(purchases, other) == if is_done { weighed_out(book.sheets, other) } else { 0 }
+    }
+
     grams = book.grams_used(lot)
+    prove grams >= 0
+    prove every other: Lot {
+      if other.id == lot.id { weighed_out(book.sheets, other) == grams }
+    } by {
+      stock.is_counted_by_id(book.sheets, lot, other)
+    }
+
     if lot.id != house_id and grams > 0 {
       purchases.push(Purchase { lot, grams, grams_left: book.grams_left(lot) })
     }
+  }
+
+  prove every other: Lot {
+    book.lots.any(it => it.id == other.id) or weighed_out(book.sheets, other) == 0
+  } by {
+    brew_book.weighs_out_no_other(book, other)
   }
 
   Order { purchases }

@@ -50,6 +50,13 @@ pub spec fn is_topped_up(
     and if are_replacements(parts) { is_split_by_shares(additions, parts, doses) }
 }
 
+// Only the parts are weighed out, and the old hop if there's an allowance of it.
+pub spec fn has_no_others(hop: HouseHop, allowance: Int, parts: [Part], doses: [Dose]) -> Bool {
+  every dose in doses {
+    parts.any(part => dose.lot == part.lot) or (dose.lot == hop.lot() and allowance != 0)
+  }
+}
+
 // A batch in which the parts make up the bitterness and oil that the allowance doesn't bring.
 pub fn topped_up(recipe: Recipe, parts: [Part], allowance: Int) -> Bill? {
   claim (result is not none) == can_be_dosed(recipe, parts)
@@ -57,16 +64,12 @@ pub fn topped_up(recipe: Recipe, parts: [Part], allowance: Int) -> Bill? {
     is_topped_up(recipe.hop, recipe.additions, parts, batch.doses)
   }
 
-  // It has no other lot in it, and none of the old hop without an allowance.
-  claim if result is some(batch) {
-    every dose in batch.doses {
-      (allowance != 0 and dose.lot == recipe.hop.lot()) or parts.any(part => dose.lot == part.lot)
-    }
-  }
+  claim if result is some(batch) { has_no_others(recipe.hop, allowance, parts, batch.doses) }
 
   var doses = List<Dose>()
   for at, addition in recipe.additions {
     invariant is_topped_up(recipe.hop, recipe.additions[..at], parts, doses)
+    invariant has_no_others(recipe.hop, allowance, parts, doses.filter(dose => dose.grams > 0))
 
     kept = kept_grams(recipe, addition, allowance)
     doses.push(Dose { lot: recipe.hop.lot(), addition, grams: kept })
