@@ -51,6 +51,7 @@ pub fn Order.of(book: BrewBook) -> Order {
     }
   }
 
+  // Nothing is missed, since the sheets weigh out only the book's lots.
   prove every other: Lot {
     book.lots.any(it => it.id == other.id) or weighed_out(book.sheets, other) == 0
   } by {

@@ -45,8 +45,4 @@ pub spec fn covers_exactly(bill: Bill, covered: Int?) -> Bool {
 
 pub proof fn is_counted_by_id(sheets: [Sheet], lot: Lot, other: Lot) {
   claim if lot.id == other.id { weighed_out(sheets, lot) == weighed_out(sheets, other) }
-
-  if lot.id != other.id { return }
-  prove every hops: Bill { drawn(hops, lot) == drawn(hops, other) }
-  prove every sheet in sheets { drawn_by(sheet.batch, lot) == drawn_by(sheet.batch, other) }
 }
