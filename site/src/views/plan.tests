@@ -70,3 +70,24 @@ test "no weight changes anything on Plan, even if Stretch was following the winn
     }
   }
 }
+
+test "the plan follows an edit of its blend" {
+  tab = open_plan(the_blend)
+  tab.click("Compare")
+  tab.click("Edit {the_blend}")
+  tab.type("Share of Sunfleck", "50")
+  tab.click("Save blend")
+  tab.click("Plan")
+  expect coverage_lines(tab)[1] == "Sunfleck 50 + Tidewater 50 takes batches 1–12."
+
+  // Half and half has Lodestar's own oil, so they share its 8 kg of dry hops.
+  expect tab.texts(css("[data-first='6'] li"))[6..] == ["4,000 g Sunfleck", "4,000 g Tidewater"]
+}
+
+test "the page survives random use with a plan" {
+  set_time_limit(180s)
+  tab = open_plan("Foxfire")
+  tab.type("Fallback 1", the_blend)
+  tab.type("Bittering lot", "Sunfleck")
+  tab.run_random_steps(40)
+}
