@@ -33,18 +33,21 @@ The proofs are about the code in rules/, and cover calls that return. None says 
 
 **Doses match the house beer.**
 - Proved, for one addition, for each column's batch and for each stretch batch with its old hop counted in: at every stage and time, the doses bring at least the alpha acid (in the kettle) or the oil (in a dry hop) that the house hop did. They're over by less than a gram of each replacement lot for each addition. A blend's lots are in the ratio of their shares, to within a gram for each addition.
+- Proved, on Plan: every addition of every brew sheet matches in the same way. If there's a bittering lot, a long boil has that lot alone. The other additions have only the old hop and one of the plan's replacements.
 - Only tested: the IBUs and milliliters that are worked out from those doses, and how much old hop each pace gives a batch.
 
 **Weights change rankings only.**
 - Proved: whatever the weights, the columns are just the candidates that were appraised without them, with the same doses and figures.
 - Checked by the compiler: only the store, the sliders and the score can read the weights (package.stet), and setting one never calls the function that edits the bench.
-- Only tested: that the store passes the doses on untouched. Page tests take each weight to 0 and to 100, and read back every row but the score, and all three stretch plans.
+- Only tested: that the store passes the doses on untouched. Page tests take each weight to 0 and to 100, and read back every row but the score, all three stretch plans, and the whole of Plan.
 
 **No plan uses more of a lot than exists.**
 - Proved: a stretch plan's batches together stay within every lot's stock, the old hop's included, and an unknown stock isn't drawn on. A batch is refused only if it doesn't fit, and a plan has all its batches unless it names a lot that's too short for the next. When "batches covered" gives a number, there's stock for that many and not for one more. It's unknown only if a dose or a stock is, or if the batch has no hops.
-- Proved, since stock is counted by id: no edit gives two lots or blends the same id, gives one the house hop's, or saves a blend that names a lot twice.
+- Proved, on Plan: the brew sheets together stay within every lot's stock, however many jobs it has, and an unknown stock isn't drawn on. Each batch that's covered is on just one sheet. There are never more than the batches to cover, and fewer just when the plan gives a reason for stopping.
+- Proved, of the order: it has exactly what the sheets weigh out of every lot but the old hop, and never more than exists. What's left is the rest of the stock. The total is unknown just when an ordered lot has no price.
+- Proved, since stock is counted by id: no edit gives two lots or blends the same id, gives one the house hop's, or saves a blend that names a lot twice. Nor does one leave the plan naming a lot or a blend that has gone.
 - Checked at run time: that a saved bench keeps those rules as it's read, or else the page says that it can't be read. Also that a blend which is offered for saving has no repeats, that a plan's lots have their own ids, and that a batch names only its plan's lots.
-- Only tested: that it's never the old hop that runs out.
+- Only tested: that it's never the old hop that runs out. Also which replacement takes each batch on Plan, and where and why it stops, which are compared with a plain model on generated benches.
 
 **A missing lab figure is shown as unknown, and never helps a candidate win.**
 - Proved: a column's lots are just as they were saved, with no gap filled in. A dose is unknown just when a lab figure that it needs is missing, so the kettle's doses need no oil, and the dry hops no alpha acid. A column has no cost if a lot in its batch lacks a price, and no aroma difference if one lacks a rating. Points are unknown just when their figure is. A candidate is ranked just when all its lots have alpha acid and oil, it has the stock for one batch, that batch has hops and leaves some beer, and no figure that has any weight is unknown. Only a ranked candidate can win.
@@ -57,7 +60,7 @@ The proofs are about the code in rules/, and cover calls that return. None says 
 - Proved, of cost: its points are 100 × par ÷ (par + what hops add to a liter), to the nearest tenth, with the par that's given below. However cheap the house beer is, hops that add up to 10 a liter get more than 0.
 - Only tested: the house beer's costs that the par comes from, and turning the other figures into points, beyond that the formula for aroma, loss and cost stays from 0 to 100 and never gives a worse figure more.
 
-The rest is only tested: the aroma, loss and cost figures, which are compared with a plain model on generated recipes; that every lot and blend gets a column; the written arithmetic; reading a paste; saving; and Undo.
+The rest is only tested: the aroma, loss and cost figures, which are compared with a plain model on generated recipes; the order's costs, and a plan's cost per liter and largest step; that every lot and blend gets a column; the written arithmetic; reading a paste; saving; Undo; and the print styles, though not their page breaks.
 
 ## Where the brief was silent
 
@@ -82,10 +85,12 @@ The rest is only tested: the aroma, loss and cost figures, which are compared wi
 
 ## The code
 
-In site/src, rules/ has the brewing and the claims, workings/ writes out the arithmetic, store.stet has what's saved, and views/ draws it. The claims judge doses and stock by rules/matching.stet and rules/stock.stet. Those repeat some of the code's arithmetic on purpose, so don't merge them with it.
+In site/src, rules/ has the brewing and the claims, workings/ writes out the arithmetic, store.stet has what's saved, and views/ draws it. The claims judge doses and stock by rules/matching.stet and rules/stock.stet. Those repeat some of the code's arithmetic on purpose, so don't merge them with it. The same goes for the model in rules/slow_plan.tests.
+
+A Stretch card's batches are in rules/plan.stet. The Plan screen goes from choices.stet, which is saved, through schedule.stet and brew_book.stet to order.stet.
 
 It uses Stet's look, data_table, dialog, tabs, toasts, tooltips, MultiSelect, undo and icons. These parts were left:
 
 - **data_table, for the comparison itself.** There the records are the columns, and the rows are unlike figures with their own headings, so its sorting and its cards on a phone would run the wrong way. Every other table uses it.
 - **data_table's grid, for editing lots.** A lot is also opened from its column in the comparison, so one dialog serves both places.
-- **sortable.** The columns' order is the ranking, and isn't for dragging.
+- **sortable.** The columns' order is the ranking, and isn't for dragging. A plan's three replacements are set and swapped by their selects.
