@@ -23,7 +23,9 @@ It's written in Stet, whose pages are experimental. It has only been tried in Ch
 - **Batches.** There are as many as "Batches to cover", even if that cuts the stretch short. The old hop is spent as on Stretch, and one replacement makes up the rest of each batch. When a whole batch doesn't fit what's left, the next fallback with which it fits takes over for good. If there's none, the plan stops, and names the lots that were short for the last one tried. An unknown stock is never drawn on.
 - **Passed over.** A replacement that lacks a lab figure for one of its additions isn't tried, and Plan names the figure, even if its turn never comes. If all are passed over, the plan covers no batch.
 - **Bittering lot.** It supplies all of every boil addition longer than 20 minutes, in every batch, matched on alpha acid. The pace then spends the old hop as if the other additions were the whole recipe. It counts in aroma, beer lost and cost, and may also be a replacement or in one. The plan stops if it runs out or lacks alpha acid. With no long boil, or only one of 0 g, it's unused.
-- **Order.** It has each lot on offer that the batches use, to the gram. A line's cost is rounded to the cent once, and the total adds up the lines. A missing price makes its line's cost, the total and the cost per liter unknown. The old hop isn't ordered, but counts in the cost per liter, as on Stretch.
+- **Order.** It has each lot on offer that the batches use, to the gram unless the lot has a bag size. A line's cost is rounded to the cent once, and the total adds up the lines. A missing price makes its line's cost, the total and the cost per liter unknown. The old hop isn't ordered, but counts in the cost per liter, as on Stretch.
+- **Bags.** A lot's dialog takes a bag size from 0.01 to 1,000 kg, with up to two decimals, and blank means that it's sold by weight. A paste neither sets nor clears it, and the old hop has none. All that the sheets weigh out of the lot is added up, and rounded up once to whole bags. Its line shows the bags, the kilograms ordered and what's spare after the last batch. Its cost, its stock left and the total go by the kilograms ordered, but the cost per liter counts only what the batches use.
+- **Too little stock for the last bag.** The order never asks for more than exists. So if whole bags would come to more than the stock, it takes all of the stock, as whole bags and a part bag, and says so. With 55 kg in stock and 47.757 kg to weigh out, 20 kg bags give 2 bags and 15 kg, and not 3 bags. The batches don't change.
 - **Largest step.** Steps start from the house beer and include changes of replacement, and if one is unknown, so is the largest. A plan that stops gives the figures of the batches that it covers, even if it isn't off the old hop by then.
 - **Brew sheets.** Consecutive batches with the same grams share a sheet. A printout has the beer's name, the coverage, the order and the sheets, and no controls.
 
