@@ -1,4 +1,5 @@
 import test_tabs { css, open_tab }
+import ./views/planning { plan_totals }
 
 with test_tabs
 
@@ -66,6 +67,22 @@ test "a bench that was saved before there were plans opens whole, with no plan" 
   tab.type("Beer", "Towpath Pale")
   tab.press("enter")
   expect tab.has_text(css(".masthead p"), "invented example")
+}
+
+test "a bench that was saved before there were bags opens with its plan, and no bag sizes" {
+  // The page wrote a plan like this, after all the rest.
+  with_plan = `"next_id":8,"plan":{"replacement_ids":[7],"pace":"taper","span":5}`
+  tab = open_tab("/")
+  tab.store(:local, "bench", bench_before_plans.join("").replace(`"next_id":8`, with_plan))
+  tab.reload()
+  tab.click("Plan")
+  expect tab.is_visible("The plan for Lock Keeper") and plan_totals(tab)[0] == "$5,475.48"
+  tab.click("Lots")
+  for name in tab.texts(css(".lots .swatch")) {
+    tab.click("Edit {name}")
+    expect tab.value("Bag size, kg") == ""
+    tab.click("Cancel")
+  }
 }
 
 test "every screen fits a phone" {

@@ -14,6 +14,8 @@ pub type Stock = Hundredths where 0 <= it <= 1_000_000, "Stock is from 0 to 1,00
 pub type Price = Hundredths where 0 <= it <= 100_000, "A price is from 0 to 100,000 per kg."
 pub type Rating = Tenths where 0 <= it <= 5, "A rating is from 0 to 5."
 
+pub type BagSize = Hundredths where 0.01 <= it <= 1000, "A bag size is from 0.01 to 1,000 kg."
+
 pub table Note | label: Str {
   citrus       | "Citrus"
   tropical     | "Tropical"
@@ -31,7 +33,8 @@ pub table Fact | label: Str {
   price        | "Price per kg"
 }
 
-// `ratings` has the brewer's own rating for each Note, in that order.
+// `ratings` has the brewer's own rating for each Note, in that order. A lot with no `bag_size` is
+// sold by weight.
 pub data Lot {
   key id: Int,
   name: Name,
@@ -40,6 +43,7 @@ pub data Lot {
   stock: Stock? = none,
   price: Price? = none,
   ratings: [Rating?; 6] = [none; 6],
+  bag_size: BagSize? = none,
 }
 
 pub fn Lot.rating(self, note: Note) -> Rating? { @ratings[Int(note)] }
@@ -53,6 +57,7 @@ pub fn Lot.apply_changes(edit self, before: Lot, after: Lot) {
   if after.oil != before.oil { @oil = after.oil }
   if after.stock != before.stock { @stock = after.stock }
   if after.price != before.price { @price = after.price }
+  if after.bag_size != before.bag_size { @bag_size = after.bag_size }
   for at, rating in after.ratings {
     if rating != before.ratings[at] { @ratings[at] = rating }
   }

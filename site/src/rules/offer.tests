@@ -241,3 +241,10 @@ test "the limits that README.md gives for a paste are the reader's" {
   expect offer_in("Wren,12.4,1.8,1,200").lots == [Lot { ..wren, stock: 1, price: 200 }]
   expect offer_in("Wren,12.4\nLark,9\t2").lots == [Lot { id: unsaved_id, name: "Lark,9", alpha: 2 }]
 }
+
+test "a paste neither sets nor clears a bag size" {
+  bagged = Bench(pale, [Lot { ..bold, bag_size: 5 }], [], next_id: 2)
+  offer = read_offer("Name\tPrice\tBag size, kg\nBold\t50\t{each("", "20")}\nWren\t31\t20", bagged)
+  expect offer.lots.map(lot => (lot.price, lot.bag_size)) == [(50, 5), (31, none)]
+  expect offer.problems == ["Column 3, “Bag size, kg”, is ignored."]
+}

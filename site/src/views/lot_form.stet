@@ -70,6 +70,13 @@ view Form(lot: Lot) {
       <label>
         "Price per kg" <input inputmode="decimal" placeholder="unknown" value={edit @draft.price}/>
       </label>
+      <label>
+        "Bag size, kg"
+        <input inputmode="decimal" placeholder="sold by weight" value={edit @draft.bag_size}/>
+      </label>
+      <p class="refusal danger" role="alert">
+        "A bag size is from 0.01 to 1,000 kg, with up to two decimals."
+      </p>
     </div>
     <div class="ratings">
       <fieldset class="fields">

@@ -1,4 +1,4 @@
-import test_tabs { css }
+import test_tabs { BrowserTab, css }
 import ../rules/fixtures { bold, mild }
 import ../rules/hops { Lot, Note }
 import ./pages { column_names, fifth_bold, open_bench, row }
@@ -132,4 +132,57 @@ test "two tabs that edit different fields of a lot each keep theirs" {
   tabs[0].click("Lots")
   expect tabs[0].texts(css(".lots tbody td")).join(" ")
     == "Brash 6% unknown 8 kg $9.00 0.0 1.0 unknown 3.0 4.0 5.0"
+}
+
+fn saved_bag_size(tab: BrowserTab) -> Text {
+  tab.click("Edit Bold")
+  size = tab.value("Bag size, kg")
+  tab.click("Cancel")
+  size
+}
+
+test "a bag size is saved with its lot, and a blank clears it" {
+  set_time_limit(120s)
+  (entry, saved) = each(("0.01", "0.01"), ("4.99", "4.99"), ("1,000", "1000.00"), ("", ""))
+  tab = open_bench([Lot { ..bold, bag_size: 5 }])
+  tab.click("Edit Bold")
+  tab.type("Bag size, kg", entry)
+  tab.click("Save lot")
+  tab.click("Undo")
+  expect saved_bag_size(tab) == "5.00"
+  tab.click("Redo")
+  tab.reload()
+  expect saved_bag_size(tab) == saved
+}
+
+test "any other bag size is refused with a message, and the lot keeps the one that it had" {
+  set_time_limit(120s)
+  message = "A bag size is from 0.01 to 1,000 kg, with up to two decimals."
+  tab = open_bench([Lot { ..bold, bag_size: 5 }])
+  for entry in ["0", "-5", "1000.01", "big", "4.999", "0.001"] {
+    tab.click("Edit Bold")
+    expect not tab.is_visible(message)
+    tab.type("Bag size, kg", entry)
+    tab.click("Save lot")
+    expect tab.is_visible(message)
+    tab.click("Cancel")
+    expect saved_bag_size(tab) == "5.00" and tab.is_disabled("Undo")
+  }
+}
+
+test "a new lot is sold by weight" {
+  tab = open_bench([Lot { ..bold, bag_size: 5 }])
+  tab.click("Lots")
+  tab.click("Add a lot")
+  expect tab.value("Bag size, kg") == ""
+}
+
+test "one tab's bag size and another's price are both kept, whichever saves first" {
+  tabs = [open_bench([bold]), test_tabs.open_tab("/")]
+  for tab in tabs { tab.click("Edit Bold") }
+  turn = each(0, 1)
+  tabs[turn].type("Bag size, kg", "5")
+  tabs[1 - turn].type("Price per kg", "9")
+  for tab in tabs { tab.click("Save lot") }
+  expect saved_bag_size(tabs[0]) == "5.00" and row(tabs[0], "Price per kg")[1] == "$9.00"
 }
