@@ -1,11 +1,44 @@
 // What to buy for a plan's brew sheets.
 import ./brew_book { BrewBook }
 import ./figures
-import ./hops { Hundredths, Lot }
+import ./hops { BagSize, Hundredths, Lot, in_grams }
+import ./plan { available }
 import ./recipe { house_id }
 import ./stock { can_supply, weighed_out }
 
-pub data Purchase { lot: Lot, grams: Int, grams_left: Int }
+pub fn bags_to_hold(grams: Int, size: BagSize) -> Int { grams.ceil_div(in_grams(size)) }
+
+// The batches fit the stock, but their last bag may not. Then it's just the rest of the stock.
+fn grams_to_order(lot: Lot, grams_used: Int) -> Int {
+  size = lot.bag_size else return grams_used
+  min(bags_to_hold(grams_used, size) * in_grams(size), available(lot))
+}
+
+// `grams` is what's ordered, and `grams_spare` is the part of it that no batch uses.
+pub data Purchase { lot: Lot, grams: Int, grams_spare: Int = 0, grams_left: Int }
+
+pub fn Purchase.grams_used(self) -> Int { @grams - @grams_spare }
+
+// `part_grams` is 0 unless the stock ends partway through the last bag.
+pub data Bags { size: BagSize, whole: Int, part_grams: Int = 0 }
+
+// This is none if the lot is sold by weight.
+pub fn Purchase.bags(self) -> Bags? {
+  claim result?.size == @lot.bag_size
+
+  // The bags come to just what's ordered.
+  claim if result is some(it) {
+    it.whole * it.size.units * 10 + it.part_grams == @grams
+      and 0 <= it.part_grams < it.size.units * 10
+  }
+
+  size = try @lot.bag_size
+  Bags {
+    size,
+    whole: @grams.floor_div(in_grams(size)),
+    part_grams: @grams.floor_mod(in_grams(size)),
+  }
+}
 
 pub fn Purchase.cost(self) -> Hundredths? { figures.cost_of(@lot, @grams) }
 
@@ -15,11 +48,39 @@ spec fn ordered(purchases: [Purchase], lot: Lot) -> Int {
   purchases.sum(it => if it.lot.id == lot.id { it.grams } else { 0 })
 }
 
+spec fn spare(purchases: [Purchase], lot: Lot) -> Int {
+  purchases.sum(it => if it.lot.id == lot.id { it.grams_spare } else { 0 })
+}
+
+// By weight, nothing is spare. In bags, less than one is, and they're whole unless the line takes
+// all of the stock.
+spec fn is_rounded_up(line: Purchase) -> Bool {
+  size = line.lot.bag_size else return line.grams_spare == 0
+  bag = size.units * 10
+  0 <= line.grams_spare < bag and (line.grams % bag == 0 or line.grams_left == 0)
+}
+
 pub fn Order.of(book: BrewBook) -> Order {
-  // Of any lot but the old hop, it has just what the sheets weigh out.
+  // Of any lot but the old hop, it has just what the sheets weigh out and what it calls spare.
   claim every lot: Lot {
-    ordered(result.purchases, lot)
+    ordered(result.purchases, lot) - spare(result.purchases, lot)
       == if lot.id == house_id { 0 } else { weighed_out(book.sheets, lot) }
+  }
+
+  // A lot has one line, which is rounded up once.
+  claim every it in result.purchases {
+    it.grams == ordered(result.purchases, it.lot) and is_rounded_up(it)
+  }
+
+  // The brewhouse never runs short, and she never pays for a bag that stays shut.
+  claim every lot: Lot {
+    lot.id == house_id or ordered(result.purchases, lot) >= weighed_out(book.sheets, lot)
+  }
+
+  claim every it in result.purchases {
+    extra = ordered(result.purchases, it.lot) - weighed_out(book.sheets, it.lot)
+    it.lot.id != house_id
+      and if it.lot.bag_size is some(size) { extra < size.units * 10 } else { extra == 0 }
   }
 
   // It never asks for more than exists, and what's left is the rest of the stock.
@@ -35,19 +96,26 @@ pub fn Order.of(book: BrewBook) -> Order {
   for at, lot in book.lots {
     invariant every other: Lot {
       is_done = other.id != house_id and book.lots[..at].any(it => it.id == other.id)
-      ordered(purchases, other) == if is_done { weighed_out(book.sheets, other) } else { 0 }
+      ordered(purchases, other) - spare(purchases, other)
+        == if is_done { weighed_out(book.sheets, other) } else { 0 }
     }
 
-    grams = book.grams_used(lot)
-    prove grams >= 0
+    used = book.grams_used(lot)
+    prove used >= 0
     prove every other: Lot {
-      if other.id == lot.id { weighed_out(book.sheets, other) == grams }
+      if other.id == lot.id { weighed_out(book.sheets, other) == used }
     } by {
       stock.is_counted_by_id(book.sheets, lot, other)
     }
 
-    if lot.id != house_id and grams > 0 {
-      purchases.push(Purchase { lot, grams, grams_left: book.grams_left(lot) })
+    if lot.id != house_id and used > 0 {
+      grams = grams_to_order(lot, used)
+      purchases.push(Purchase {
+        lot,
+        grams,
+        grams_spare: grams - used,
+        grams_left: available(lot) - grams,
+      })
     }
   }
 

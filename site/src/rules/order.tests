@@ -32,3 +32,30 @@ test "there's nothing to order while the old hop lasts" {
   planned = Schedule.of(Recipe { ..pale, batches_needed: 2 }, lineup_of([bold], pace: :sudden))
   expect Order.of(planned.book).purchases.is_empty() and planned.stop is none
 }
+
+// The sheets weigh out 17.5 kg of Bold, of the 20 kg in stock.
+fn bold_in_bags(size: BagSize) -> (Int, Int, Int, Int, Int, Hundredths?) {
+  line = order_for([Lot { ..bold, bag_size: size }, mild]).purchases[0]
+  bags = line.bags() else panic("it has a bag size")
+  (bags.whole, bags.part_grams, line.grams, line.grams_spare, line.grams_left, line.cost())
+}
+
+// Whole bags, the grams of a part bag, the grams that are ordered, spare and left, and the cost.
+test bold_in_bags {
+  0.01 => (1750, 0, 17_500, 0, 2500, 525)
+  2.5  => (7, 0, 17_500, 0, 2500, 525)
+  2.49 => (8, 0, 19_920, 2420, 80, 597.60)
+  5    => (4, 0, 20_000, 2500, 0, 600)
+  // From here on, whole bags would come to more than the stock.
+  5.01 => (3, 4970, 20_000, 2500, 0, 600)
+  1000 => (0, 20_000, 20_000, 2500, 0, 600)
+}
+
+test "a lot's jobs are added up before it's rounded, and a lot that isn't used gets no bag" {
+  // Rounded apart, 20 kg for long boils and 24 kg for the rest would be 4 bags of 15 kg.
+  bagged = Lot { ..mild, bag_size: 15 }
+  bought = order_for([bold, bagged], bittering: bagged)
+  expect bought.purchases.map(it => it.bags()) == [Bags { size: 15, whole: 3 }, none]
+  expect bought.total() == 45 * 15 + 18 * 30
+  expect order_for([mild, Lot { ..bold, bag_size: 5 }]).purchases.map(it => it.lot) == [mild]
+}

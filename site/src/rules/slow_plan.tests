@@ -6,7 +6,7 @@ import ./choices { Choices }
 import ./dosing { Bill, Dose, house_bill }
 import ./estimates
 import ./fixtures { pale }
-import ./hops { Alpha, Hundredths, Lot, Oil, Thousandths }
+import ./hops { Alpha, BagSize, Hundredths, Lot, Oil, Thousandths }
 import ./order { Order }
 import ./plan_figures { AromaStep }
 import ./recipe { Addition, HouseHop, Recipe, Stage }
@@ -99,9 +99,22 @@ fn slow_cost(beer: Recipe, batches: [Bill]) -> Thousandths? {
   Thousandths.from_ratio(cents, batches.sum(it => figures.packaged(beer, it).units), :half_up)
 }
 
+// Takes one bag after another from the stock until there's enough. The last may not be full.
+fn slow_order(lot: Lot, needed: Int) -> Int {
+  size = lot.bag_size else return needed
+  var taken = 0, in_stock = (lot.stock?.units else 0) * 10
+  while taken < needed {
+    bag = min(size.units * 10, in_stock)
+    taken += bag
+    in_stock -= bag
+  }
+
+  taken
+}
+
 // The stocks are a few batches' worth, so that lots run out and fallbacks are reached.
 type Few = Int where 0 <= it <= 20
-data Offer { alpha: Alpha, oil: Oil, kilos: Few, hidden: Few }
+data Offer { alpha: Alpha, oil: Oil, kilos: Few, hidden: Few, bag_size: BagSize? }
 data Hopping { stage: Stage, is_long: Bool, amount: Few }
 type Hoppings = List<Hopping> where it.size <= 4
 type LotId = Int where 1 <= it <= 3
@@ -117,6 +130,7 @@ fn offered(id: Int, offer: Offer) -> Lot {
     stock: if offer.hidden == 9 { none } else { Hundredths(60 - 3 * offer.kilos) },
     price: if offer.hidden == 10 { none } else { Hundredths.units(1999 * id) },
     ratings: [hops.Tenths(id), 2, 4, 1, 0, 3],
+    bag_size: offer.bag_size,
   }
 }
 
@@ -173,8 +187,13 @@ test "a plan agrees with the plain model, and every batch is on target" (
     or planned.stop is some(:cannot_bitter(_))
 
   used = lots.filter(lot => slow.batches.any(bill => bill.grams_of(lot) > 0))
-  expect Order.of(planned.book).purchases.map(it => (it.lot.id, it.grams, it.grams_left)).sorted()
-    == used.map(lot => (lot.id, slow.batches.sum(bill => bill.grams_of(lot)), slow.shelf[lot.id]))
+  lines = Order.of(planned.book).purchases
+  expect lines.map(it => (it.lot.id, it.grams, it.grams_spare, it.grams_left)).sorted()
+    == used.map(lot => {
+      needed = slow.batches.sum(bill => bill.grams_of(lot))
+      spare = slow_order(lot, needed) - needed
+      (lot.id, needed + spare, spare, slow.shelf[lot.id] - spare)
+    })
 
   // Rounding adds under a gram of each of two lots to each of five additions.
   ibu = estimates.bitterness(beer, house_bill(beer)) else panic("it's known")
