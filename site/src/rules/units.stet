@@ -3,6 +3,7 @@ import ./brew_book { Run }
 import ./dosing { Dose }
 import ./figures { Figures }
 import ./hops { Fact, Hundredths, Lot, Thousandths }
+import ./order { Bags }
 import ./recipe { Currency }
 import ./scale { Criterion }
 
@@ -37,6 +38,11 @@ pub fn doses(weighed: [Dose]) -> Text {
 pub fn batches(run: Run) -> Text {
   if run.count() == 1 { return "Batch {run.first.with_commas()}" }
   "Batches {run.first.with_commas()}–{run.last.with_commas()}"
+}
+
+pub fn bags(packed: Bags) -> Text {
+  whole = "{packed.whole.with_noun("bag")} of {kilos(packed.size)}"
+  if packed.part_grams == 0 { whole } else { "{whole} + {grams_as_kilos(packed.part_grams)}" }
 }
 
 pub fn ibu(amount: F64?) -> Text? { "{(try amount).to_fixed(1)} IBU" }

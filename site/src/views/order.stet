@@ -46,7 +46,7 @@ view Cell(book: BrewBook, purchase: Purchase, field: Str) {
   match field {
     "used" => <Figure
       text={units.grams_as_kilos(purchase.grams)}
-      on.click={show_working(subject, of_orders.used(book, purchase.lot))}
+      on.click={show_working(subject, of_orders.ordered(book, purchase))}
     />
     "cost" => <Figure
       text={purchase.cost().map(it => units.money(it, currency))}
@@ -54,7 +54,7 @@ view Cell(book: BrewBook, purchase: Purchase, field: Str) {
     />
     "left" => <Figure
       text={units.grams_as_kilos(purchase.grams_left)}
-      on.click={show_working(subject, of_orders.left(book, purchase.lot))}
+      on.click={show_working(subject, of_orders.left_on_offer(purchase))}
     />
     else => <span class="lot">{purchase.lot.name}</span>
   }

@@ -1,4 +1,4 @@
-import ../rules/fixtures { lineup_of, pale }
+import ../rules/fixtures { bold, lineup_of, mild, pale }
 import ../rules/recipe { Addition, HouseHop }
 import ../rules/schedule { Lineup, Schedule }
 import ../rules/stretch { Pace }
@@ -15,7 +15,18 @@ fn work_through(beer: Recipe, lineup: Lineup) -> Text? {
       == (lot.stock?.units else 0) * 10
   }
 
-  total(Order.of(book), beer.currency).answer
+  bought = Order.of(book)
+  for line in bought.purchases {
+    shown = ordered(book, line)
+    expect shown.steps.last()?.result == shown.answer
+    expect grams_in(shown.answer)
+      == grams_in(used(book, line.lot).answer) + grams_in(spare(line).answer)
+    expect grams_in(shown.answer) + grams_in(left_on_offer(line).answer)
+      == (line.lot.stock?.units else 0) * 10
+    if line.bags() is some(packed) { _ = bags(book, line, packed) }
+  }
+
+  total(bought, beer.currency).answer
 }
 
 fn grams_in(kilos: Text?) -> Int {
@@ -47,6 +58,30 @@ test "the largest stocks can be ordered whole, at the highest price" {
     additions: List.filled(2, Addition { stage: :dry_hop, grams: 2_000_000 }),
   }
 
-  lots = List.filled_by(3, at => Lot { ..beer.hop.lot(), id: at + 1, stock: 1_000_000 })
+  sizes: [hops.BagSize?; 4] = [none, 0.01, 999.99, 1000]
+  bag_size = sizes[each(0..4)]
+  lots = List.filled_by(3, at => Lot { ..beer.hop.lot(), id: at + 1, stock: 1_000_000, bag_size })
   expect work_through(beer, lineup_of(lots)) == "$300,000,000,000.00"
+}
+
+// The answer, and the steps after those that add up the sheets.
+fn bags_of_bold(size: hops.BagSize) -> List<Text> {
+  book = Schedule.of(pale, lineup_of([Lot { ..bold, bag_size: size }, mild])).book
+  line = Order.of(book).purchases[0]
+  shown = bags(book, line, line.bags() else panic("it has a bag size"))
+  rounding = shown.steps[used(book, bold).steps.size..]
+  [term(shown.answer)] + rounding.map(step => "{step.sum} = {term(step.result)}")
+}
+
+test "bags are counted from what's weighed out, and a part bag from the stock" {
+  expect bags_of_bold(0.01)
+    == ["1,750 bags of 0.01 kg", "17.5 kg ÷ 0.01 kg = 1,750 bags", "1,750 × 0.01 kg = 17.5 kg"]
+  expect bags_of_bold(18) == ["1 bag of 18 kg", "17.5 kg ÷ 18 kg = 1 bag", "1 × 18 kg = 18 kg"]
+  expect bags_of_bold(8) == [
+    "2 bags of 8 kg + 4 kg",
+    "17.5 kg ÷ 8 kg = 3 bags",
+    "3 × 8 kg = 24 kg",
+    "the lesser of 24 kg and 20 kg = 20 kg",
+    "20 kg − 2 × 8 kg = 4 kg",
+  ]
 }
