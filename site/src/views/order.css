@@ -1,4 +1,7 @@
 .lot { white-space: normal; overflow-wrap: anywhere }
+.bags { display: grid; justify-items: start; margin-inline: -0.25rem; font-weight: 400 }
+.bags > :global(.figure) { text-align: start }
+.part-bag { margin: 0; color: var(--caution); font-weight: 600; overflow-wrap: anywhere }
 
 dl {
   display: grid;

@@ -36,6 +36,7 @@ pub view OrderPanel(book: BrewBook) {
         <Cell book={book} purchase={purchase} field={field}/>
       }
     </data_table.Table>
+    for purchase in @bought.purchases key purchase.lot.id { <PartBag purchase={purchase}/> }
     <Totals book={book} bought={@bought}/>
   </section>
 }
@@ -56,7 +57,35 @@ view Cell(book: BrewBook, purchase: Purchase, field: Str) {
       text={units.grams_as_kilos(purchase.grams_left)}
       on.click={show_working(subject, of_orders.left_on_offer(purchase))}
     />
-    else => <span class="lot">{purchase.lot.name}</span>
+    else => <div class="lot">{purchase.lot.name}<InBags book={book} purchase={purchase}/></div>
+  }
+}
+
+// These go under the lot's name, since six columns fit neither the panel nor paper.
+view InBags(book: BrewBook, purchase: Purchase) {
+  packed = purchase.bags() else return
+
+  <div class="bags">
+    " "
+    <Figure
+      text={units.bags(packed)}
+      on.click={show_working(subject, of_orders.bags(book, purchase, packed))}
+    />
+    " "
+    <Figure
+      text="{units.grams_as_kilos(purchase.grams_spare)} spare"
+      on.click={show_working(subject, of_orders.spare(purchase))}
+    />
+  </div>
+}
+
+view PartBag(purchase: Purchase) {
+  if purchase.bags() is some(packed) and packed.part_grams > 0 {
+    <p class="part-bag">
+      "Whole bags of {purchase.lot.name} would be more than its stock. So the order takes all "
+      "{units.grams_as_kilos(purchase.grams)}, with {units.grams_as_kilos(packed.part_grams)} as a "
+      "part bag. Check that your supplier will sell that."
+    </p>
   }
 }
 
