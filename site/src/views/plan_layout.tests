@@ -5,19 +5,20 @@ import ../rules/bench { Bench }
 import ../rules/blend { Blend, evenly }
 import ../rules/choices { Choices }
 import ../rules/fixtures { bold, pale }
-import ../rules/hops { Lot }
+import ../rules/hops { BagSize, Lot }
 import ../rules/recipe { Recipe }
-import ./planning { coverage_lines, open_plan, remove_lot, the_blend }
+import ./planning { coverage_lines, edit_lot, open_plan, remove_lot, the_blend }
 
 with test_tabs
 
 // Three blends of four lots each, and a bittering lot, for 1,000 batches.
-fn open_crowded() -> BrowserTab {
+fn open_crowded(bag_size: BagSize? = none) -> BrowserTab {
   lots = List.filled_by(13, at => Lot {
     ..bold,
     id: at + 1,
     name: "Hallertauer Mittelfrüh pellets, 2026 harvest, lot {at + 1}",
     stock: if at == 12 { 500 } else { 300 },
+    bag_size,
   })
 
   blends = List.filled_by(3, at => Blend {
@@ -67,6 +68,33 @@ test "no name or figure of the largest plan is cut off, on a phone or on paper" 
 
   last_lot = "Hallertauer Mittelfrüh pellets, 2026 harvest, lot 13"
   expect not tab.overflows_horizontally(css(".order td", text: last_lot))
+}
+
+test "a printout has the bags, what's spare and the warning of a part bag" {
+  tab = open_plan("Foxfire")
+  edit_lot(tab, "Foxfire", "Bag size, kg", "20")
+  tab.set_printing(true)
+  expect ["2 bags of 20 kg + 15 kg", "7.243 kg spare", "55 kg"].all(text => tab.is_visible(text))
+  expect tab.is_visible(css(".part-bag"))
+}
+
+test "the largest plan's bags all show, on a phone or on paper" {
+  set_time_limit(120s)
+  (width, is_printing) = each((360, false), (700, true), (1280, false))
+  tab = open_crowded(bag_size: 123.45)
+  tab.resize(width, 740)
+  tab.set_printing(is_printing)
+  expect tab.count(css(".bags")) == 13 and tab.is_visible("2 bags of 123.45 kg + 53.1 kg")
+  for part in ["html", ".order", ".order div:has(> table)"] {
+    expect not tab.overflows_horizontally(css(part))
+  }
+
+  cells = tab.bounding_boxes(css(".order td:has(.bags)"))
+  for at, figure in tab.bounding_boxes(css(".bags button")) {
+    cell = cells[at / 2]
+    expect cell.y <= figure.y and figure.y + figure.height <= cell.y + cell.height
+    expect figure.x + figure.width <= cell.x + cell.width + 4.0  // The figure's own padding.
+  }
 }
 
 test "on a phone, Plan opens at its title, and all the tabs fit" {
