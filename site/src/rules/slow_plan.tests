@@ -9,6 +9,7 @@ import ./fixtures { pale }
 import ./hops { Alpha, BagSize, Hundredths, Lot, Oil, Thousandths }
 import ./order { Order }
 import ./plan_figures { AromaStep }
+import ./ranking { Weights }
 import ./recipe { Addition, HouseHop, Recipe, Stage }
 import ./schedule { Schedule }
 import ./stretch { Pace, Span, allowances }
@@ -202,4 +203,19 @@ test "a plan agrees with the plain model, and every batch is on target" (
     expect estimates.bitterness(beer, bill) is some(own) and -0.001 < own - ibu < 0.7
     expect estimates.dry_hop_oil(bill) is some(own) and -0.001 < own - oil < 0.8
   }
+}
+
+// The test above covers the brew sheets, since the model's batches never look at a bag size.
+test "a bag size changes no column's doses, figures or rank" (
+  offers: [Offer; 3],
+  weights: Weights,
+) {
+  bagged = List.filled_by(3, at => offered(at + 1, offers[at]))
+  fields = [bagged, bagged.map(lot => Lot { ..lot, bag_size: none })].map(
+    lots => Bench(pale, lots, [pair(4, 1, 2), pair(5, 3, 2)], next_id: 6).field()
+  )
+
+  shown = fields.map(field => field.map(it => (it.bill.map(weighings), it.figures)))
+  expect shown[0] == shown[1]
+  expect ranking.places(fields[0], weights) == ranking.places(fields[1], weights)
 }

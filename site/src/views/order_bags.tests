@@ -125,3 +125,25 @@ test "every figure of a line in bags opens to its arithmetic" {
   expect in_line[2] == ["5 kg", "55 kg − 50 kg = 5 kg"]
   expect arithmetic(tab, ".order dl div:nth-child(1) button")[1] == "50 kg × $36.00 = $1,800.00"
 }
+
+fn all_but_the_order(tab: BrowserTab) -> List<Text> {
+  var shown = tab.texts(css(".coverage, .brew-sheet")) + plan_totals(tab)[1..]
+  for screen in ["Compare", "Stretch"] {
+    tab.click(screen)
+    shown.push(tab.screen())
+  }
+
+  shown
+}
+
+test "bag sizes change nothing on Compare or Stretch, and no batch or brew sheet" {
+  set_time_limit(120s)
+  tab = open_plan("Foxfire")
+  tab.type("Fallback 1", the_blend)
+  before = all_but_the_order(tab)
+  for (name, size) in [("Foxfire", "20"), ("Sunfleck", "1000"), ("Tidewater", "0.07")] {
+    set_bags(tab, name, size)
+  }
+
+  expect tab.count(css(".bags")) == 3 and all_but_the_order(tab) == before
+}
