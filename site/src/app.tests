@@ -11,6 +11,8 @@ test "the estimates are stated on the page" {
   expect tab.has_text(css("main"), "cost per liter, or 0.010 if that’s more, in any currency")
   expect tab.has_text(css("main"), "the next fallback with which it fits takes over for good")
   expect tab.has_text(css("main"), "all of every boil addition longer than 20 minutes")
+  expect tab.is_visible("all that the brew sheets weigh out ÷ bag size, rounded up")
+  expect tab.has_text(css("main"), "the order takes all of the stock, and ends in a part bag")
 }
 
 test "the example says that it's one, and can be brought back" {

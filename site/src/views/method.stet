@@ -95,9 +95,15 @@ view Planning() {
     "lost and cost. Without its oil or ratings, the aroma is unknown. If it runs out or lacks alpha "
     "acid, the plan stops."
   </Topic>
-  <Topic title="The order" formula="all that the brew sheets weigh out × price">
-    "A lot has one line and one stock, however many jobs it has. Each cost is rounded to the cent, "
-    "and a missing price makes the total unknown. The old hop isn’t ordered, but it counts in the "
-    "cost per liter, which is what the covered batches cost over the liters that they package."
+  <Topic title="The order" formula="the kilograms ordered × price">
+    "A lot has one line and one stock, however many jobs it has. With no bag size, the line is just "
+    "what the brew sheets weigh out. Each cost is rounded to the cent, and a missing price makes the "
+    "total unknown. The old hop isn’t ordered, but it counts in the cost per liter, which is what "
+    "the covered batches cost over the liters that they package."
+  </Topic>
+  <Topic title="Whole bags" formula="all that the brew sheets weigh out ÷ bag size, rounded up">
+    "A lot with a bag size is rounded up once, so less than a bag is spare. Its cost and its stock "
+    "left go by the kilograms ordered, but the cost per liter counts only what the batches use. If "
+    "whole bags would be more than the stock, the order takes all of the stock, and ends in a part bag."
   </Topic>
 }
