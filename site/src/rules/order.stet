@@ -8,14 +8,22 @@ import ./stock { can_supply, weighed_out }
 
 pub fn bags_to_hold(grams: Int, size: BagSize) -> Int { grams.ceil_div(in_grams(size)) }
 
-// The batches fit the stock, but their last bag may not. Then it's just the rest of the stock.
-fn grams_to_order(lot: Lot, grams_used: Int) -> Int {
-  size = lot.bag_size else return grams_used
-  min(bags_to_hold(grams_used, size) * in_grams(size), available(lot))
-}
-
 // `grams` is what's ordered, and `grams_spare` is the part of it that no batch uses.
 pub data Purchase { lot: Lot, grams: Int, grams_spare: Int = 0, grams_left: Int }
+
+fn Purchase.of(lot: Lot, grams_used: Int) -> Purchase {
+  proved require grams_used > 0 and can_supply(lot, grams_used)
+  claim result.lot == lot and result.grams - result.grams_spare == grams_used
+  claim is_rounded_up(result) and can_supply(lot, result.grams)
+
+  var grams = grams_used
+  if lot.bag_size is some(size) {
+    // The batches fit the stock, but their last bag may not. Then it's just the rest of the stock.
+    grams = min(bags_to_hold(grams_used, size) * in_grams(size), available(lot))
+  }
+
+  Purchase { lot, grams, grams_spare: grams - grams_used, grams_left: available(lot) - grams }
+}
 
 pub fn Purchase.grams_used(self) -> Int { @grams - @grams_spare }
 
@@ -52,12 +60,13 @@ spec fn spare(purchases: [Purchase], lot: Lot) -> Int {
   purchases.sum(it => if it.lot.id == lot.id { it.grams_spare } else { 0 })
 }
 
-// By weight, nothing is spare. In bags, less than one is, and they're whole unless the line takes
-// all of the stock.
+// By weight, nothing is spare. In bags, less than one is, and they're whole unless the batches
+// need more than the whole bags in stock. Then the line takes all of the stock.
 spec fn is_rounded_up(line: Purchase) -> Bool {
   size = line.lot.bag_size else return line.grams_spare == 0
   bag = size.units * 10
-  0 <= line.grams_spare < bag and (line.grams % bag == 0 or line.grams_left == 0)
+  part = line.grams % bag
+  0 <= line.grams_spare < bag and (part == 0 or (line.grams_spare < part and line.grams_left == 0))
 }
 
 pub fn Order.of(book: BrewBook) -> Order {
@@ -100,23 +109,27 @@ pub fn Order.of(book: BrewBook) -> Order {
         == if is_done { weighed_out(book.sheets, other) } else { 0 }
     }
 
+    invariant every other: Lot {
+      book.lots[..at].any(it => it.id == other.id) or ordered(purchases, other) == 0
+    }
+
+    invariant every it in purchases {
+      book.lots[..at].any(done => done.id == it.lot.id)
+        and it.grams == ordered(purchases, it.lot)
+        and it.grams - it.grams_spare == weighed_out(book.sheets, it.lot)
+    }
+
+    invariant every it in purchases { is_rounded_up(it) and can_supply(it.lot, it.grams) }
+
     used = book.grams_used(lot)
-    prove used >= 0
+    proof stock.is_never_negative(book.sheets, lot)
     prove every other: Lot {
       if other.id == lot.id { weighed_out(book.sheets, other) == used }
     } by {
       stock.is_counted_by_id(book.sheets, lot, other)
     }
 
-    if lot.id != house_id and used > 0 {
-      grams = grams_to_order(lot, used)
-      purchases.push(Purchase {
-        lot,
-        grams,
-        grams_spare: grams - used,
-        grams_left: available(lot) - grams,
-      })
-    }
+    if lot.id != house_id and used > 0 { purchases.push(Purchase.of(lot, used)) }
   }
 
   // Nothing is missed, since the sheets weigh out only the book's lots.
