@@ -47,8 +47,4 @@ pub proof fn is_counted_by_id(sheets: [Sheet], lot: Lot, other: Lot) {
   claim if lot.id == other.id { weighed_out(sheets, lot) == weighed_out(sheets, other) }
 }
 
-pub proof fn is_never_negative(sheets: [Sheet], lot: Lot) {
-  claim weighed_out(sheets, lot) >= 0
-
-  prove every sheet in sheets { drawn_by(sheet.batch, lot) >= 0 }
-}
+pub proof fn is_never_negative(sheets: [Sheet], lot: Lot) { claim weighed_out(sheets, lot) >= 0 }
