@@ -11,7 +11,7 @@ It's written in Stet, whose pages are experimental. It has only been tried in Ch
 ## Using it
 
 1. **Recipe:** enter the beer, the hop that's short and its additions.
-2. **Lots:** paste a supplier's list from a spreadsheet or a CSV file, or add lots by hand. A preview shows how each row was read.
+2. **Lots:** paste a supplier's list from a spreadsheet or a CSV file, or add lots by hand. A preview shows how each row was read. Open a lot to give it a bag size.
 3. **Compare:** read the columns, mix blends, and set the four weights. Each slider is colored by who wins along it, and says where the runner-up takes over. Press an underlined figure for its arithmetic.
 4. **Stretch:** compare three ways to spend the old stock, with the grams for each addition of each batch.
 5. **Plan:** press "Use this plan" on a Stretch card, then add fallbacks and a bittering lot. It gives the order and the brew sheets for the whole shortage, and prints them.
@@ -46,10 +46,15 @@ The proofs are about the code in rules/, and cover calls that return. None says 
 **No plan uses more of a lot than exists.**
 - Proved: a stretch plan's batches together stay within every lot's stock, the old hop's included, and an unknown stock isn't drawn on. A batch is refused only if it doesn't fit, and a plan has all its batches unless it names a lot that's too short for the next. When "batches covered" gives a number, there's stock for that many and not for one more. It's unknown only if a dose or a stock is, or if the batch has no hops.
 - Proved, on Plan: the brew sheets together stay within every lot's stock, however many jobs it has, and an unknown stock isn't drawn on. Each batch that's covered is on just one sheet. There are never more than the batches to cover, and fewer just when the plan gives a reason for stopping.
-- Proved, of the order: it has exactly what the sheets weigh out of every lot but the old hop, and never more than exists. What's left is the rest of the stock. The total is unknown just when an ordered lot has no price.
+- Proved, of the order: it never asks for more than exists, even to fill a bag. What's left is the rest of the stock. The total is unknown just when an ordered lot has no price.
 - Proved, since stock is counted by id: no edit gives two lots or blends the same id, gives one the house hop's, or saves a blend that names a lot twice. Nor does one leave the plan naming a lot or a blend that has gone.
 - Checked at run time: that a saved bench keeps those rules as it's read, or else the page says that it can't be read. Also that a blend which is offered for saving has no repeats, that a plan's lots have their own ids, and that a batch names only its plan's lots.
 - Only tested: that it's never the old hop that runs out. Also which replacement takes each batch on Plan, and where and why it stops, which are compared with a plain model on generated benches.
+
+**The order has all that the sheets weigh out, and less than a bag more.**
+- Proved: of every lot but the old hop, which isn't ordered, it has just what the sheets weigh out and what it calls spare. Nothing is spare of a lot that's sold by weight, and less than one bag of any other.
+- Proved: a line's bags come to just its kilograms. They're whole, unless the batches need more than the whole bags in stock, and then the line takes all of the stock.
+- Only tested: that a bag size changes no dose, no brew sheet, no ranking and no cost per liter. That's tried on generated benches, and a page test reads back Compare, Stretch and the sheets.
 
 **A missing lab figure is shown as unknown, and never helps a candidate win.**
 - Proved: a column's lots are just as they were saved, with no gap filled in. A dose is unknown just when a lab figure that it needs is missing, so the kettle's doses need no oil, and the dry hops no alpha acid. A column has no cost if a lot in its batch lacks a price, and no aroma difference if one lacks a rating. Points are unknown just when their figure is. A candidate is ranked just when all its lots have alpha acid and oil, it has the stock for one batch, that batch has hops and leaves some beer, and no figure that has any weight is unknown. Only a ranked candidate can win.
@@ -78,6 +83,7 @@ The rest is only tested: the aroma, loss and cost figures, which are compared wi
 - A column that's headed with another unit or currency is ignored and reported. "1,200" is doubtful, and so is a stock or a price of "1.200", unless another figure in its row has a decimal point.
 - A paste has these limits: a "Total" row with a figure is read as a lot, an unquoted 1,200 in a comma list is two cells, and one tab makes a whole list tab-separated.
 - The currency is only a sign, and nothing is converted.
+- A bag size is shown in its lot's dialog and in the order, and not in the Lots table, whose columns are the ones that a paste can fill.
 - Saving a lot writes only the fields that were changed, so another tab's changes to the rest are kept. The browser asks before you leave the page with anything unsaved.
 - If a save fails, the change stays on the page, a notice says that saving failed, and nothing says that it was saved.
 - Undo covers the recipe, the lots, the blends and the plan's choices, but not the weights. It's cleared by a reload, or by a change in another tab.
