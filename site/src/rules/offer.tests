@@ -54,7 +54,7 @@ test "a lot that's on the bench is updated, and keeps what the list has no colum
 }
 
 test "any lot's figures read back as they were written" (given: Lot) {
-  lot = Lot { ..given, id: unsaved_id, name: "Wren" }
+  lot = Lot { ..given, id: unsaved_id, name: "Wren", bag_size: none }
   facts = [lot.alpha?.text(), lot.oil?.text(), lot.stock?.text(), lot.price?.text()]
   cells = (facts + lot.ratings.map(rating => rating?.text())).map(cell => Text(cell else ""))
   expect offer_in("Wren\t{cells.join("\t")}")
@@ -172,13 +172,16 @@ test "a comma after the price doesn't erase a rating" {
   expect offer_in("Bold,20,4,20,35,").lots == [Lot { ..bold, price: 35 }]
 }
 
-test "a list that says nothing of ratings leaves them as they were" (given: Lot) {
+test "a list that says nothing of ratings leaves them, and the bag size, as they were" (
+  given: Lot,
+) {
   lot = Lot { ..given, id: bold.id, name: bold.name, ratings: bold.ratings }
   headings = each("", "Lot,Alpha,Oil,Stock,Price")
   spare = ",".repeat(each(0, 1, 9))
   facts = [lot.alpha?.text(), lot.oil?.text(), lot.stock?.text(), lot.price?.text()]
   row = "Bold,{facts.map(cell => Text(cell else "")).join(",")}"
-  offer = offer_in("{headings}{spare}\n{row}{spare}".replace(",", each(",", "\t")))
+  bagged = Bench(pale, [Lot { ..bold, bag_size: given.bag_size }], [], next_id: 2)
+  offer = read_offer("{headings}{spare}\n{row}{spare}".replace(",", each(",", "\t")), bagged)
   expect offer
     == if facts.all(cell => cell is none) {
       Offer { problems: [no_figures_on(2)] }
