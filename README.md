@@ -31,43 +31,57 @@ It's written in Stet, whose pages are experimental. It has only been tried in Ch
 
 ## The rules that it keeps
 
-The proofs are about the code in rules/, and cover calls that return. None says what the page draws, so page tests read that back.
+The proofs are about the calculations in rules/. They hold for any answer that's given, but don't promise that a calculation finishes. These steps around them are only tested, and every rule below relies on them:
+
+- Reading a paste, saving and Undo. REVIEWS.md has the known bugs.
+- That every lot and blend gets a column, with a blend's lots and shares as you saved them.
+- That Plan works from the replacement, fallbacks, pace, length and bittering lot that you chose.
+- What the page draws and prints, and the written arithmetic. Page breaks aren't tested.
 
 **Doses match the house beer.**
-- Proved, for one addition, for each column's batch and for each stretch batch with its old hop counted in: at every stage and time, the doses bring at least the alpha acid (in the kettle) or the oil (in a dry hop) that the house hop did. They're over by less than a gram of each replacement lot for each addition. A blend's lots are in the ratio of their shares, to within a gram for each addition.
-- Proved, on Plan: every addition of every brew sheet matches in the same way. If there's a bittering lot, a long boil has that lot alone. The other additions have only the old hop and one of the plan's replacements.
-- Only tested: the IBUs and milliliters that are worked out from those doses, and how much old hop each pace gives a batch.
+- Proved, for every column, Stretch batch and brew sheet: at each stage and time, the hops bring at least the alpha acid (in the kettle) or the oil (in a dry hop) that the recipe's did. Any old hop in the batch counts toward that.
+- Proved: rounding up adds less than a gram of each replacement lot to an addition, and a blend keeps its shares to within a gram.
+- Proved, on Plan: if there's a bittering lot, a long boil has that lot alone. The other additions have only the old hop and one of the plan's replacements.
+- Only tested: the IBUs and milliliters that are shown for those doses, and how much old hop each pace gives a batch.
 
 **Weights change rankings only.**
-- Proved: whatever the weights, the columns are just the candidates that were appraised without them, with the same doses and figures.
-- Checked by the compiler: only the store, the sliders and the score can read the weights (package.stet), and setting one never calls the function that edits the bench.
-- Only tested: that the store passes the doses on untouched. Page tests take each weight to 0 and to 100, and read back every row but the score, all three stretch plans, and the whole of Plan.
+- Proved: whatever the weights, ranking the columns adds none, drops none, and changes no dose or figure.
+- Checked by the compiler: only the sliders, the score and the code that holds the page's state can read the weights. Moving one never edits your recipe, lots or plan.
+- Only tested: that the doses reach the screen untouched. Tests take each weight to 0 and to 100, and read back Compare, Stretch and Plan.
 
 **No plan uses more of a lot than exists.**
-- Proved: a stretch plan's batches together stay within every lot's stock, the old hop's included, and an unknown stock isn't drawn on. A batch is refused only if it doesn't fit, and a plan has all its batches unless it names a lot that's too short for the next. When "batches covered" gives a number, there's stock for that many and not for one more. It's unknown only if a dose or a stock is, or if the batch has no hops.
-- Proved, on Plan: the brew sheets together stay within every lot's stock, however many jobs it has, and an unknown stock isn't drawn on. Each batch that's covered is on just one sheet. There are never more than the batches to cover, and fewer just when the plan gives a reason for stopping.
-- Proved, of the order: it never asks for more than exists, even to fill a bag. What's left is the rest of the stock. The total is unknown just when an ordered lot has no price.
-- Proved, since stock is counted by id: no edit gives two lots or blends the same id, gives one the house hop's, or saves a blend that names a lot twice. Nor does one leave the plan naming a lot or a blend that has gone.
-- Checked at run time: that a saved bench keeps those rules as it's read, or else the page says that it can't be read. Also that a blend which is offered for saving has no repeats, that a plan's lots have their own ids, and that a batch names only its plan's lots.
-- Only tested: that it's never the old hop that runs out. Also which replacement takes each batch on Plan, and where and why it stops, which are compared with a plain model on generated benches.
+- Proved, on Stretch and on Plan: the batches together stay within every lot's stock, however many jobs the lot has. That includes the old hop. An unknown stock is never drawn on.
+- Proved, on Stretch: a plan stops early only if a lot is too short for the next batch, and it names that lot.
+- Proved, on Plan: each batch that's covered is on just one sheet. There are never more than the batches to cover, and if there are fewer, the plan gives a reason.
+- Proved: when "batches covered" gives a number, there's stock for that many and not for one more. It's unknown only if a dose or a stock is, or if the batch has no hops.
+- Proved: every lot and blend has its own id, and so does the old hop, so their stocks can't be mixed up. No edit puts a lot in a blend twice, or leaves the plan naming something that has been removed. The same hops entered under two names still count as two stocks.
+- Checked as the page runs: a saved bench keeps those rules too, or the page says that it can't be read. A blend is checked for repeats as it's saved, and a plan for lots that share an id or don't belong to it.
+- Only tested: which replacement takes each batch on Plan, that it stops at the right batch for the right reason, and that the old hop is never the lot that runs out.
 
 **The order has all that the sheets weigh out, and less than a bag more.**
-- Proved: of every lot but the old hop, which isn't ordered, it has just what the sheets weigh out and what it calls spare. Nothing is spare of a lot that's sold by weight, and less than one bag of any other.
-- Proved: a line's bags come to just its kilograms. They're whole, unless the batches need more than the whole bags in stock, and then the line takes all of the stock.
-- Only tested: that a bag size changes no dose, no brew sheet, no ranking and no cost per liter. That's tried on generated benches, and a page test reads back Compare, Stretch and the sheets.
+- Proved: each lot's line is exactly what the sheets weigh out, plus what it shows as spare. Less than one bag is spare, and nothing if the lot is sold by weight. The old hop isn't ordered.
+- Proved: the order never asks for more than exists, even to fill a bag, and "Stock left" is the rest of the stock.
+- Proved: a line's bags add up to its kilograms. They're whole, unless the batches need more than the whole bags in stock, and then the line takes all of the stock.
+- Proved: the total is unknown if an ordered lot has no price, and only then.
+- Only tested: each line's cost and the total, and that a bag size changes no dose, brew sheet, ranking or cost per liter.
 
 **A missing lab figure is shown as unknown, and never helps a candidate win.**
-- Proved: a column's lots are just as they were saved, with no gap filled in. A dose is unknown just when a lab figure that it needs is missing, so the kettle's doses need no oil, and the dry hops no alpha acid. A column has no cost if a lot in its batch lacks a price, and no aroma difference if one lacks a rating. Points are unknown just when their figure is. A candidate is ranked just when all its lots have alpha acid and oil, it has the stock for one batch, that batch has hops and leaves some beer, and no figure that has any weight is unknown. Only a ranked candidate can win.
-- Only tested: working out whether any beer is left, that bitterness, dry-hop oil, aroma and cost are known when all that they need is, and that hiding any one figure never makes a winner of a candidate that has that lot in it.
+- Proved: a column uses its lots as they were saved, with no gap filled in.
+- Proved: a dose is unknown if it needs a missing lab figure, and only then. Kettle doses need only alpha acid, and dry hops only oil.
+- Proved: a column has no cost if one of its lots lacks a price, and no aroma difference if one lacks a rating. An unknown figure has no points, and a known one always has.
+- Proved: only a ranked candidate can win. It's ranked if all of these hold, and only then: its lots all have alpha acid and oil, there's stock for one batch, that batch has hops and leaves some beer, and every figure that has any weight is known.
+- Only tested: working out whether any beer is left; that bitterness, dry-hop oil, aroma and cost are known when all that they need is; and that blanking one of a lot's figures never turns that lot, or a blend with it, into the winner.
 
-**The ranking and the runner-up's weight are right.**
-- Proved, of the scores: a total is the weighted sum of the points, and a score is their weighted average to the nearest tenth. Of two ranked candidates, one that has at least the other's points on every figure is never behind it.
-- Proved, of the order: the columns go from the highest total down, with the unranked last, and a rank is one more than the number of candidates ahead. The winner is the one whose total beats every other's, and there's none while every weight is 0. It comes first and is the only No. 1. A column has a number just when it has a score. The headline's verdict is "best" for the winner alone, and a tie lists all the leaders. There's a runner-up whenever two are ranked, and while there's any weight, nobody but the winner is ahead of it.
-- Proved, of the sliders: a challenger wins at the weight that's found for it, no nearer weight would do, and none is found only if there's none from 0 to 100. A track's runs cover it, and each has the one winner throughout.
-- Proved, of cost: its points are 100 × par ÷ (par + what hops add to a liter), to the nearest tenth, with the par that's given below. However cheap the house beer is, hops that add up to 10 a liter get more than 0.
-- Only tested: the house beer's costs that the par comes from, and turning the other figures into points, beyond that the formula for aroma, loss and cost stays from 0 to 100 and never gives a worse figure more.
+**The ranking and the runner-up's weight are right, given each candidate's points.**
+- Proved: a score is the weighted average of the points, to the nearest tenth. Of two ranked candidates, one with at least the other's points on every figure is never behind it.
+- Proved: the columns go by score before it's rounded, from the highest down, with the unranked last. A column has a rank when it has a score, and that's one more than the number of candidates ahead of it.
+- Proved: the winner beats every other candidate, comes first and is the only No. 1. The headline calls nobody else the best, and in a tie it lists all the leaders. Nobody wins while every weight is 0.
+- Proved: there's a runner-up whenever two candidates are ranked. While there's any weight, only the winner can be ahead of it.
+- Proved: a challenger does win at the weight that a slider gives for it, and no nearer weight would do. If the slider gives none, there's none from 0 to 100. Each colored part of a track has one winner throughout.
+- Proved, of the formulas alone: points for aroma, beer lost and cost stay from 0 to 100, and a worse figure never earns more. Cost earns 100 × par ÷ (par + what hops add to a liter), to the nearest tenth, with the par that's given below. However cheap the house beer is, hops that add 10 or less to a liter's cost earn some points.
+- Only tested: that a candidate's points come from those formulas, the house beer's figures that set the pars, and the points for batches covered.
 
-The rest is only tested: the aroma, loss and cost figures, which are compared with a plain model on generated recipes; the order's costs, and a plan's cost per liter and largest step; that every lot and blend gets a column; the written arithmetic; reading a paste; saving; Undo; and the print styles, though not their page breaks.
+Aroma difference, beer lost and cost per liter are only tested, on every screen. So are a plan's largest step, and which pace is called the gentlest.
 
 ## Where the brief was silent
 
