@@ -69,3 +69,47 @@ These are stated in README.md, or could fairly be wanted, but each could cost yo
 - **Are the other stated limits of a paste safe enough?** `Foxfire,1,200,36` under `Lot,Stock,Price,Notes` saves 1 kg at $200. A stock of `1.200` beside an alpha acid of `12.1` saves 1.2 kg. A "Total" row becomes a lot. None of these is reported.
 - **Should a straight apostrophe match a curly one?** Pasting `Parson's Gold` offers a new lot, and leaves `Parson’s Gold` with its old stock. A plan could then draw on the same hops under both names.
 - **Should a double click remove two additions?** On "Remove addition 1" it removes both boils, with no message. Undo covers it until a reload.
+
+## 2027-01-08, a second review, at 0ab3170
+
+This looked where the first review didn't, on the built page in Chromium. The program hasn't changed since then, so the six bugs above are still open.
+
+- **No fault found in Stretch's figures.** On 114 generated benches, 1,710 cards matched a separate model in exact fractions: the largest step, cost, stock used, where a plan stops, "Gentlest" and the suggested length. All 51 "wins if you…" links made that candidate the best fit.
+- **The written arithmetic adds up.** About 22,000 steps from Compare, Stretch and Plan were worked out again from their own text, and agreed to within their rounding. Bug 9 is about steps that give no number.
+- **Also sound:** refused entries on Recipe; leaving a field by a tap on a tab, Undo or Remove; the Back button after another tab's change; blocked storage; sorting the lots; markup in a name; and a blend of four lots. With 1,000 batches and 40 additions, Plan opens in 0.4 s. About 25 more pastes showed no new bug.
+- **Where the bugs were:** Plan by keyboard, printing to A4 and Letter, and a failed save with a second tab open.
+
+### Bugs, worst first
+
+Each starts from the example bench, and a plan is Taper over 5 batches. The numbers go on from the first review's.
+
+**7. Choosing a fallback with the arrow keys throws out the replacement.** Use Foxfire's plan. Tab to "Fallback 1" and, without opening its list, press Down seven times to reach Sunfleck 40 + Tidewater 60. This was on Linux.
+
+- Right: Foxfire takes batches 1–6 and the blend 7–12, for $5,177.09, as when the blend is picked from the list. README.md swaps two replacements when you choose one that's already in the plan, but Foxfire was only passed on the way, and a swap never drops one.
+- Seen: the replacement is now Ironbark, which nobody chose, and Foxfire is nowhere in the plan. The order is 93.419 kg of Ironbark, for $2,709.15. It's saved, with no message.
+
+**8. A printout splits the first brew sheet, even in the middle of an addition.** Use the blend's plan, and bitter with Ironbark. Give Sunfleck, Tidewater and Ironbark 5 kg bags. Print to Letter paper, with the default margins.
+
+- Right: Batch 1's sheet is whole on one page, as the later sheets are. It takes a third of a page. At the least, what runs over says which batch and addition it's for.
+- Seen: page 1 ends with "Dry hop: 6,666 g Lodestar, 568 g Sunfleck", which reads as complete. The other 852 g, of Tidewater, is at the top of page 2, above Batch 2, with no batch or addition beside it. Anyone who weighs from page 1 leaves it out.
+- On A4, a recipe of ten additions with a blend of four lots had one addition under "Batch 1", and the other nine on a page with no title.
+
+**9. With one rating missing, the arithmetic calls five known products unknown.** Clear Foxfire's Pine rating, and press its "Rating missing" on Compare.
+
+- Right: Citrus is 4.5 × 1.008 = 4.54, and so on. Only Pine and the difference are unknown.
+- Seen: "4.5 × 1.008 = unknown", and the same for every note. The figure itself is rightly unknown, so no ranking is affected.
+
+**10. After a failed save, Undo erases what another tab has saved.** It loses data, but is last because it takes full storage and two tabs. With the storage full, add a lot named Marram in tab A, which says that it couldn't be saved. Make room, open tab B, and add a lot named Wren, which is saved. In A, press Undo.
+
+- Right: Wren stays. README.md says that Undo is cleared by a change in another tab.
+- Seen: A never shows Wren, and its Undo stays on. Pressing it removes Marram from A, and Wren from B and from the storage, with no message.
+
+### For the owner to decide
+
+- **Should Stretch suggest a length for a lot that you haven't rated?** No lot from a supplier's list has ratings at first. Paste `Marram,10.8,1.9,120,34` under `Lot,Alpha,Oil,Stock,Price`, and Stretch suggests 2 batches, the shortest there is, though no step in aroma is known. That Taper leaves 23.302 of your 38 kg of Lodestar unused, where 5 batches leave 1.254 kg.
+- **Should a plan stop while there's old hop for more batches?** With 130 kg of Lodestar, Foxfire's plan covers 6 of 12 and says that there isn't enough Foxfire. It has 93.254 kg of Lodestar left, which would brew the other six.
+- **Should Plan count a batch that leaves no beer?** Give Parson’s Gold an oil of 0.1 and 4,000 kg, and use its plan. Plan covers "12 of 12" and orders $27,950.06 of it, though from batch 6 the hops soak up the whole batch. The only sign on Plan is a cost of $9.183 a liter.
+- **Should Plan say that a lot "takes" batches that have none of it?** Set Foxfire's stock to 0, and use its Old stock first over 5, with the blend as a fallback. Plan says "Foxfire takes batches 1–2", which are all Lodestar. The sheets and the order are right.
+- **Should removing a lot say that the plan went too?** With the blend's plan, removing Sunfleck says "Removed Sunfleck and 1 blend that used it." Undo brings the plan back, but only until a reload.
+- **Should a gravity of 1.052 be taken in every language?** A German or Dutch browser shows 1.050, but refuses both 1.052 and 1,052 as "could be two numbers", though 1052 is no gravity. It does take 1,0520, as its message says.
+- **Should a no-break space match a plain one?** This goes with the apostrophe above. `Parson’s Gold` with a no-break space, as text from a web page may have, is saved as a second lot whose name looks just the same.
