@@ -2,12 +2,14 @@
 """Prints plans to Letter and to A4, and reads back which page each weight is on."""
 import json
 import os
+import random
 import re
 import sys
 
 from support import chromium, pdf
 
 PAPERS = {"Letter": (8.5, 11), "A4": (8.27, 11.69)}
+MARGIN = 0.4  # Chromium's default. These are all in inches.
 
 # The id, name, alpha acid, oil, stock and price of the example's lots that can be dosed.
 LOTS = [
@@ -78,6 +80,55 @@ def a_long_sheet_breaks_between_additions(tab, paper):
     assert all(len(weights) == 5 * len(names) for _, names, weights in parts)
 
 
+def measure_sheets(tab, paper):
+    """Each sheet's title, its additions with their weights, and whether it fits on a page."""
+    width, height = (int((side - 2 * MARGIN) * 96) for side in PAPERS[paper])
+    window = dict(width=width, height=20_000, deviceScaleFactor=1, mobile=False)
+    tab.call("Emulation.setDeviceMetricsOverride", **window)
+    tab.call("Emulation.setEmulatedMedia", media="print")
+    tab.wait_for("""[...document.querySelectorAll(".brew-sheet table")]
+        .every(it => it.querySelectorAll("tr:has(li)").length == it.ariaRowCount - 1)""")
+    sheets = tab.run(f"""[...document.querySelectorAll(".brew-sheet")].map(sheet => [
+        sheet.querySelector("h4").textContent,
+        [...sheet.querySelectorAll("tr:has(li)")].map(row => [
+            row.cells[0].textContent,
+            [...row.querySelectorAll("li:has(b)")].map(it => it.textContent),
+        ]),
+        sheet.offsetHeight <= {height},
+    ])""")
+    tab.call("Emulation.setEmulatedMedia", media="")
+    tab.call("Emulation.clearDeviceMetricsOverride")
+    return sheets
+
+
+def every_weight_is_with_its_batch_and_addition(tab, paper):
+    """Sheets run from a few lines to several pages, and start at varied heights on the first."""
+    draw = random.Random(paper)
+    for count in [*range(1, 19), 25, 40]:
+        ids = draw.sample([lot[0] for lot in LOTS], draw.choice([2, 4]))
+        first, *rest = draw.choices(ADDITIONS, k=count)
+        additions = [first] + [(*it[:2], draw.choice([0, 300, 700, 900])) for it in rest]
+        shares = {id: 100 // len(ids) for id in ids}
+        open_plan(tab, bench(shares, additions, draw.choice([None, 5]), draw.choice([None, 5])))
+        parts = print_plan(tab, paper)[1]
+        for title, rows, fits in measure_sheets(tab, paper):
+            where = f"{title}, with {count} additions,"
+            while rows:
+                printed_title, names, weights = parts.pop(0)
+                here, rows = rows[: len(names)], rows[len(names) :]
+                assert printed_title == title and names, f"{where} is parted from its title"
+                assert names == [name for name, _ in here], f"{where} has the wrong additions"
+                assert weights == [it for _, hops in here for it in hops], f"{where} splits one"
+                assert not (fits and rows), f"{where} would fit on one page"
+        assert not parts
+
+
+CHECKS = [
+    every_weight_is_with_its_batch_and_addition,
+    six_short_sheets_are_each_whole,
+    a_long_sheet_breaks_between_additions,
+]
+
 if not chromium.find():
     with open(os.environ["SKIP_FILE"], "w") as reason:
         reason.write("There's no Chromium to print with.")
@@ -85,6 +136,6 @@ if not chromium.find():
 
 with chromium.open_site(os.environ["SITE"]) as tab:
     for paper in PAPERS:
-        for check in [six_short_sheets_are_each_whole, a_long_sheet_breaks_between_additions]:
+        for check in CHECKS:
             print(f"{paper}: {check.__name__}", flush=True)
             check(tab, paper)
