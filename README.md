@@ -5,7 +5,7 @@ A page for a brewer whose hop has run short. It doses each replacement lot or bl
 It's written in Stet, whose pages are experimental. It has only been tried in Chromium.
 
     stet run --watch    # serves the page, and needs Node 22.15 or later
-    stet test
+    stet test --scripts # the test of printing needs Python 3.10 or later
     stet prove
 
 ## Using it
@@ -27,7 +27,7 @@ It's written in Stet, whose pages are experimental. It has only been tried in Ch
 - **Bags.** A lot's dialog takes a bag size from 0.01 to 1,000 kg, with up to two decimals, and blank means that it's sold by weight. A paste neither sets nor clears it, and the old hop has none. All that the sheets weigh out of the lot is added up, and rounded up once to whole bags. Its line shows the bags, the kilograms ordered and what's spare after the last batch. Its cost, its stock left and the total go by the kilograms ordered, but the cost per liter counts only what the batches use.
 - **Too little stock for the last bag.** The order never asks for more than exists. So if whole bags would come to more than the stock, it takes all of the stock, as whole bags and a part bag, and says so. With 55 kg in stock and 47.757 kg to weigh out, 20 kg bags give 2 bags and 15 kg, and not 3 bags. The batches don't change.
 - **Largest step.** Steps start from the house beer and include changes of replacement, and if one is unknown, so is the largest. A plan that stops gives the figures of the batches that it covers, even if it isn't off the old hop by then.
-- **Brew sheets.** Consecutive batches with the same grams share a sheet. A printout has the beer's name, the coverage, the order and the sheets, and no controls.
+- **Brew sheets.** Consecutive batches with the same grams share a sheet. A printout has the beer's name, the coverage, the order and the sheets, and no controls. A sheet that fits on a page is whole on one. A longer one breaks only between additions, and its headings name its batches on every page.
 
 ## The rules that it keeps
 
@@ -36,7 +36,7 @@ The proofs are about the calculations in rules/. They hold for any answer that's
 - Reading a paste, saving and Undo. REVIEWS.md has the known bugs.
 - That every lot and blend gets a column, with a blend's lots and shares as you saved them.
 - That Plan works from the replacement, fallbacks, pace, length and bittering lot that you chose.
-- What the page draws and prints, and the written arithmetic. Page breaks aren't tested.
+- What the page draws and prints, and the written arithmetic. Page breaks are tested by printing to PDF, on Letter and A4.
 
 **Doses match the house beer.**
 - Proved, for every column, Stretch batch and brew sheet: at each stage and time, the hops bring at least the alpha acid (in the kettle) or the oil (in a dry hop) that the recipe's did. Any old hop in the batch counts toward that.

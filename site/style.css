@@ -53,6 +53,9 @@ h1, h2, h3 { font-family: var(--font-heading); font-variant-numeric: lining-nums
 @media print {
   .unprinted, .page:has(.whole-plan) > .masthead { display: none !important }
   :is(html, body):has(.whole-plan) { background: none; color-scheme: light }
+  /* Chromium may split a grid's item across pages, even one that asks to be kept whole. */
+  .screen.whole-plan { display: block }
+  .whole-plan > :is(.pair, hgroup) { margin-top: 0.9rem }
   .whole-plan .panel { break-inside: avoid }
   .whole-plan .panel .figure { text-decoration: none }
 }

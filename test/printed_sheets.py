@@ -120,7 +120,7 @@ def every_weight_is_with_its_batch_and_addition(tab, paper):
                 assert names == [name for name, _ in here], f"{where} has the wrong additions"
                 assert weights == [it for _, hops in here for it in hops], f"{where} splits one"
                 assert not (fits and rows), f"{where} would fit on one page"
-        assert not parts
+        assert not parts, f"With {count} additions, there is also {parts}"
 
 
 CHECKS = [

@@ -37,6 +37,19 @@ view BrewSheet(sheet: Sheet) {
   <section class="panel brew-sheet" data-first={sheet.run.first}>
     <h4>{@title}</h4>
     <data_table.Table table={@table} label={@title} cards={false} empty="There are no additions.">
+      view header(index, column) {
+        if column.field == "name" {
+          <data_table.Header table={@table} index={index} column={column}/>
+        } else {
+          // A table's headings are printed again on each page that it runs on to.
+          <th scope="col">
+            {column.label}
+            <span class="batches">
+              " for " if sheet.run.count() > 1 { "each of " } {@title}
+            </span>
+          </th>
+        }
+      }
       view cell(line, field) {
         hops = sheet.batch.additions.get(line.at) else return
         if field == "name" { {line.name} } else { <Weighings hops={hops}/> }
