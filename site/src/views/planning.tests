@@ -16,7 +16,7 @@ pub fn open_plan(replacement: Str, pace: Str = "Taper") -> BrowserTab {
   tab
 }
 
-// These three edit the bench, and come back to Plan.
+// These four edit the bench, and come back to Plan.
 pub fn edit_recipe(tab: BrowserTab, field: Str, entry: Str) {
   tab.click("Recipe")
   tab.type(field, entry)
@@ -36,6 +36,17 @@ pub fn remove_lot(tab: BrowserTab, name: Str) {
   tab.click("Edit {name}")
   tab.click("Remove")
   tab.click("Plan")
+}
+
+// This gives what the paste's preview reported.
+pub fn paste(tab: BrowserTab, rows: Str) -> List<Text> {
+  tab.click("Lots")
+  tab.click("Paste lots")
+  tab.type("Rows", rows)
+  problems = tab.texts(css(".problems li"))
+  tab.click(css(".paste button.primary"))
+  tab.click("Plan")
+  problems
 }
 
 pub fn coverage_lines(tab: BrowserTab) -> List<Text> { tab.texts(css(".coverage > *")) }

@@ -1,0 +1,35 @@
+// The old hop, while a lot on offer has its name.
+import test_tabs { BrowserTab, css, open_tab }
+import ./planning { edit_lot, edit_recipe, open_plan, order_lines, paste, plan_totals, use_plan }
+
+with test_tabs
+
+fn first_long_boil(tab: BrowserTab) -> List<Text> { tab.texts(css("[data-first='1'] li"))[..2] }
+
+test "a new crop of the old hop is told from it, until it's renamed" {
+  tab = open_tab("/")
+  _ = paste(tab, "Lot,Alpha,Oil,Stock,Price\nLodestar,9.5,1.6,200,35")
+  use_plan(tab, "Lodestar")
+  expect first_long_boil(tab) == ["1,000 g Lodestar (old stock)", "243 g Lodestar"]
+  expect order_lines(tab) == ["Lodestar | 172.075 kg | $6,022.63 | 27.925 kg"]
+  expect tab.texts(css(".order dt"))[1..3]
+    == ["Lodestar (old stock) used", "Lodestar (old stock) left"]
+  totals = plan_totals(tab)
+  expect totals[..3] == ["$6,022.63", "36.746 kg", "1.254 kg"]
+
+  edit_lot(tab, "Lodestar", "Name", "Lodestar 2026")
+  expect first_long_boil(tab) == ["1,000 g Lodestar", "243 g Lodestar 2026"]
+  expect plan_totals(tab) == totals and not tab.screen().contains("(old stock)")
+}
+
+test "an old hop that's given a lot's name is told from it, and Recipe keeps what was typed" {
+  tab = open_plan("Foxfire")
+  edit_recipe(tab, "Hop", "foxfire")
+  for _ in 0..2 {
+    tab.click("Plan")
+    expect first_long_boil(tab) == ["1,000 g foxfire (old stock)", "191 g Foxfire"]
+    tab.click("Recipe")
+    expect tab.value("Hop") == "foxfire" and not tab.screen().contains("(old stock)")
+    tab.reload()
+  }
+}
