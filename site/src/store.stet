@@ -15,7 +15,7 @@ live saved_weights = storage.slot("weights", Weights {})
 
 pub live bench = @saved_bench.value
 pub live weights = @saved_weights.value
-pub live recipe = @bench.recipe
+pub live recipe = @bench.shown_recipe()
 pub live field = @bench.field()
 pub live places = ranking.places(@field, @weights)
 pub live columns = standings.columns(@field, @weights)

@@ -33,3 +33,36 @@ test "an old hop that's given a lot's name is told from it, and Recipe keeps wha
     tab.reload()
   }
 }
+
+// A screen, and the arithmetic of the figures in some parts of it.
+fn read_through(tab: BrowserTab, screen: Str, parts: [Str]) -> List<Text> {
+  tab.click(screen)
+  var read = tab.texts(css(".masthead p, main"))
+  for part in parts {
+    tab.click(css("{part} .figure"))
+    read += tab.texts(css(".working"))
+    tab.click("Close")
+  }
+
+  read
+}
+
+test "each screen and its arithmetic read as if the old hop had been named “… (old stock)”" {
+  set_time_limit(120s)
+  column = "td:nth-child({each(2, 3)})"
+  (screen, parts) = each(
+    (
+      "Compare",
+      ["Aroma difference", "Cost per liter", "Dry hop", "Bitterness"].map(
+        row => "[data-row='{row}'] {column}"
+      ),
+    ),
+    ("Stretch", [".batches [aria-rowindex='2'] {column}", "[data-pace=taper] dd:nth-of-type(3)"]),
+    ("Plan", [2, 3, 4].map(at => ".order dl > :nth-child({at})")),
+  )
+  tab = open_plan("Foxfire")
+  edit_recipe(tab, "Hop", "FOXFIRE")
+  with_same_name = read_through(tab, screen, parts)
+  edit_recipe(tab, "Hop", "FOXFIRE (old stock)")
+  expect with_same_name == read_through(tab, screen, parts)
+}
