@@ -65,6 +65,10 @@ The proofs are about the calculations in rules/. They hold for any answer that's
 - Proved: the total is unknown if an ordered lot has no price, and only then.
 - Only tested: each line's cost and the total, and that a bag size changes no dose, brew sheet, ranking or cost per liter.
 
+**The old hop never reads like a lot on offer.**
+- Proved: the name that's worked out for the old hop differs from every lot's by more than capitals and spacing. It's the name that you typed unless a lot has that, and nothing else in the recipe changes.
+- Only tested: the words "(old stock)", and that Compare, Stretch, Plan and their arithmetic all use that name.
+
 **A missing lab figure is shown as unknown, and never helps a candidate win.**
 - Proved: a column uses its lots as they were saved, with no gap filled in.
 - Proved: a dose is unknown if it needs a missing lab figure, and only then. Kettle doses need only alpha acid, and dry hops only oil.
@@ -86,6 +90,7 @@ Aroma difference, beer lost and cost per liter are only tested, on every screen.
 ## Where the brief was silent
 
 - The recipe lists only the additions of the hop that's short, so its IBUs and losses leave out any other hops. That hop's own figures can't be left blank.
+- While a lot on offer has the old hop's name, whatever its capitals or spacing, the old hop is "Lodestar (old stock)" on Compare, Stretch and Plan, and in print. If a lot has that name too, it's "Lodestar (old stock 2)". Recipe keeps the name as it was typed.
 - A candidate with a gap is left unranked, and not scored as zero. A zero could cost the better of two blends more than the worse, and hand the worse one the win.
 - Bitterness and dry-hop oil are each shown, with their arithmetic, whenever the doses and lab figures that they need are known, even if the candidate isn't ranked.
 - Points are measured against the house beer, so adding a lot never reorders the others. Candidates that tie share a rank. With every weight at 0, a column that could be ranked shows "–" for its rank and its score, and one that's "Not ranked" keeps that, and its reason.

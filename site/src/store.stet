@@ -15,7 +15,7 @@ live saved_weights = storage.slot("weights", Weights {})
 
 pub live bench = @saved_bench.value
 pub live weights = @saved_weights.value
-pub live recipe = @bench.shown_recipe()
+pub live recipe = @bench.shown_recipe()  // `bench.recipe` has the old hop's name as it was typed.
 pub live field = @bench.field()
 pub live places = ranking.places(@field, @weights)
 pub live columns = standings.columns(@field, @weights)

@@ -148,7 +148,15 @@ pub fn Bench.shown_recipe(self) -> Recipe {
   claim result == Recipe { ..@recipe, hop: HouseHop { ..@recipe.hop, name: result.hop.name } }
   claim if @lots.all(lot => as_read(lot.name) != as_read(@recipe.hop.name)) { result == @recipe }
 
-  @recipe
+  var shown = copy @recipe, tries = 0
+  while @lots.any(lot => as_read(lot.name) == as_read(shown.hop.name)) {
+    // Another lot may even be named "Lodestar (old stock)".
+    tries += 1
+    number = if tries == 1 { "" } else { " {tries}" }
+    shown.hop.name = "{unicode.trim(@recipe.hop.name)} (old stock{number})"
+  }
+
+  shown
 }
 
 // The house hop, appraised as if it were a candidate.

@@ -108,3 +108,17 @@ test "a lot takes its blends out of the plan, and removing all leaves no plan" {
   bench.choose(:pace(:taper))
   expect bench.plan is none
 }
+
+fn old_hop_beside(names: [Str]) -> Text {
+  var bench = stocked
+  bench.recipe.hop.name = "Old Crop"
+  for name in names { bench.save_lot(Lot { id: unsaved_id, name }) }
+  bench.shown_recipe().hop.name
+}
+
+test "the old hop is marked just while a lot's name reads like its own" {
+  expect old_hop_beside([each("Old Crop", "OLD crop", "Old  Crop", "Old\u{a0}Crop")])
+    == "Old Crop (old stock)"
+  expect old_hop_beside([each("Old Crop 2026", "OldCrop", "Old Crop (old stock)")]) == "Old Crop"
+  expect old_hop_beside(["Old Crop", "Old Crop (Old Stock)"]) == "Old Crop (old stock 2)"
+}

@@ -33,7 +33,7 @@ pub view Additions() {
   live bill = house_bill(store.recipe)
 
   <section class="panel stack">
-    <h3>"Additions of {store.recipe.hop.name}"</h3>
+    <h3>"Additions of {store.bench.recipe.hop.name}"</h3>
     <data_table.Table table={@table} label="Additions" empty="There are no additions yet.">
       view cell(line, field) {
         <Cell at={line.at} addition={line.addition} field={field}/>

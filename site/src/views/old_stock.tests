@@ -66,3 +66,11 @@ test "each screen and its arithmetic read as if the old hop had been named “�
   edit_recipe(tab, "Hop", "FOXFIRE (old stock)")
   expect with_same_name == read_through(tab, screen, parts)
 }
+
+test "“(old stock)” isn't cut off above Stretch's column of grams" {
+  tab = open_plan("Parson’s Gold")
+  edit_recipe(tab, "Hop", "Parson’s Gold")
+  tab.click("Stretch")
+  heading = css(".batches th", text: "Parson’s Gold (old stock)")
+  expect tab.is_visible(heading) and not tab.overflows_horizontally(heading)
+}

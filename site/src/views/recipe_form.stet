@@ -42,7 +42,7 @@ pub view RecipeForm() {
     <div class="pair">
       <div class="screen">
         <Beer beer={store.recipe}/>
-        <Hop hop={store.recipe.hop}/>
+        <Hop hop={store.bench.recipe.hop}/>
       </div>
       <Additions/>
     </div>
