@@ -1,6 +1,7 @@
 import test_tabs { BrowserTab, css, open_tab }
 import ../rules/fixtures { bold }
 import ./pages { column_names, fifth_bold, open_bench, row }
+import ./planning { open_plan, paste, plan_totals, the_blend }
 
 with test_tabs
 
@@ -105,4 +106,26 @@ test "pasting again after a failed save says that it's saved only once it is" {
     expect tab.has_text(css("main"), "Changes are saved") == not is_full
     tab.click("Compare")
   }
+}
+
+test "a second table's figures are saved under its own headings" {
+  tab = open_plan(the_blend)
+  expect paste(
+    tab,
+    "Variety,Crop,Price\nSunfleck,2026,48\n\nProduct,Stock,Crop\nTidewater,210,2026",
+  ) == ["Column 2, “Crop”, is ignored.", "Column 3, “Crop”, is ignored."]
+  expect plan_totals(tab)[0] == "$5,475.48"
+  _ = paste(tab, "Lot,Origin,Alpha\nSunfleck,NZ,13.8\nProduct,Price,Crop\nTidewater,31,26")
+  expect plan_totals(tab)[0] == "$5,563.79"
+  tab.click("Lots")
+  expect facts(tab, "Tidewater") == ["9.2%", "1.4", "210 kg", "$31.00"]
+}
+
+test "a second table's pounds aren't saved as kilos" {
+  tab = open_tab("/")
+  expect paste(tab, "Lot,Stock\nSunfleck,140\nProduct,Stock (#)\nFoxfire,121")
+    == ["Column 2, “Stock (#)”, is ignored.", "Line 4 is left out: it has no figures or ratings."]
+  tab.click("Lots")
+  expect facts(tab, "Sunfleck") == ["13.8%", "2.6", "140 kg", "$48.00"]
+  expect facts(tab, "Foxfire") == ["12.1%", "2.2", "55 kg", "$36.00"]
 }
