@@ -198,6 +198,40 @@ test "one known heading is enough to begin a second table" {
   expect offer_in(first).lots.map(lot => lot.alpha) == [12.4]
 }
 
+// These have figures under them, so a table that's read under another's headings saves something.
+const more_columns: List<(Text, Text)> = [
+  ("Stock", "8"),
+  ("Stock (#)", "2"),
+  ("Crop", "2026"),
+  ("2026", "1"),
+  ("2025 price", "6"),
+  ("5 kg bags", "3"),
+]
+
+type WidePick = Int where 0 <= it < supplier_columns.size + more_columns.size
+type WidePicks = List<WidePick> where it.size <= 4
+
+// A table of two lots. It has the column `known`, at the given place among the others.
+fn table_of(corner: Str, known: Pick, place: u8, others: WidePicks, names: [Str]) -> Text {
+  var picks = List<Int>()
+  for at in others { picks.push(at) }
+  picks.insert(Int(place) % (others.size + 1), known)
+  columns = Map.of(picks, at => (supplier_columns + more_columns)[at])
+  rows = names.map(name => "{name},{columns.values().join(",")}\n")
+  "{corner},{columns.keys().join(",")}\n{rows.join("")}"
+}
+
+test "a later table with a known heading is read as it would be alone" (
+  upper: WidePicks,
+  lower: WidePicks,
+  place: u8,
+) {
+  first = table_of("Lot", each(0, 2), place, upper, ["Wren", "Lark"])
+  second = table_of(each("Lot", "Product"), each(0..5), place, lower, ["Bold", "Tern"])
+  alone = offer_in(second).lots
+  expect alone.size == 2 and offer_in(first + second).lots == offer_in(first).lots + alone
+}
+
 // Blanks are most of these, so that a drawn row often has nothing else.
 const cell_texts: List<Text> = ["", " ", "\u{a0}", `""`, "n/a", "3"]
 
