@@ -98,9 +98,11 @@ Aroma difference, beer lost and cost per liter are only tested, on every screen.
 - A blend has 2 to 4 of the lots on offer, in whole percents. The old hop is mixed in on Stretch and Plan alone. Removing a lot removes its blends.
 - A pasted row whose figure and rating cells are all blank, such as a title, never adds or changes a lot. It's left out, and reported with its line number unless the whole row is empty. Text in an ignored column doesn't count, and a cell that says "n/a", "pending" or the like isn't blank.
 - In any other row, a name that's already there updates that lot. A blank cell makes its figure unknown, and a column that's absent leaves it alone. A row with a doubtful cell, such as a range or a weight in pounds, is left out and reported.
-- A pasted row with no headings is read in the order of the Lots table, and leaves the ratings alone unless it has one. One known word, such as "Price", makes a row of words the headings. If none of a list's first headings is known, its rows are left out. A later table with no known heading is read under the earlier one's, so check the preview.
+- A pasted row with no headings is read in the order of the Lots table, and leaves the ratings alone unless it has one. One known word, such as "Price", makes a row of words the headings. If none of a list's first headings is known, its rows are left out.
+- A later row with a known heading begins a new table, unless it has a figure that fits the headings above it. A year from 2010 to 2049 doesn't count as one. So a table is still read under the earlier one's headings if it has no known heading, or has one such as "26" or "-" in a figure's column. Check the preview.
+- "Available" and a note such as "Citrus" may describe a lot. So a row with no other known word is also taken for a lot if it has any amount, or leaves the first figure blank. Otherwise it's read as headings, and its line is reported.
 - A column that's headed with another unit or currency is ignored and reported. "1,200" is doubtful, and so is a stock or a price of "1.200", unless another figure in its row has a decimal point.
-- A paste has these limits: a "Total" row with a figure is read as a lot, an unquoted 1,200 in a comma list is two cells, and one tab makes a whole list tab-separated.
+- A paste has these limits: a "Total" row with a figure is read as a lot, an unquoted 1,200 in a comma list is two cells, a whole list has one separator, which is a tab if it has any, and a name is read only once, even if it's in two tables.
 - The currency is only a sign, and nothing is converted.
 - A bag size is shown in its lot's dialog and in the order, and not in the Lots table, whose columns are the ones that a paste can fill.
 - Saving a lot writes only the fields that were changed, so another tab's changes to the rest are kept. The browser asks before you leave the page with anything unsaved.

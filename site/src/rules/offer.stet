@@ -5,7 +5,8 @@ import unicode
 import ./bench { Bench, unsaved_id }
 import ./hops { Fact, Lot, Note }
 import ./offer_cells {
-  BadCell, Column, column_headed, fill, has_foreign_sign, is_figure, may_group_thousands,
+  BadCell, Column, can_fill, column_headed, fill, has_foreign_sign, is_amount, is_figure, is_year,
+  may_group_thousands,
 }
 import ./recipe { Currency }
 
@@ -33,7 +34,11 @@ pub fn read_offer(text: Str, bench: Bench) -> Offer {
     if not has_row { break }
     cells = rows.row.map(cell => Text(unicode.trim(cell)))
     width = 1 + (cells.find_last_where(cell => not cell.is_empty()) else continue)
-    if are_headings(cells, headings) {
+    if are_headings(cells, headings, bench.recipe.currency) {
+      if headings is not none and not cells.any(cell => is_only_a_heading(cell)) {
+        offer.problems.push("Line {rows.line} is read as headings. If it’s a lot, remove it.")
+      }
+
       headings = offer.read_headings(cells, bench.recipe.currency)
     } else if headings is none and width <= doubtful_width {
       offer.problems.push(
@@ -55,36 +60,49 @@ fn has_only_words(cells: [Text]) -> Bool {
   cells[1..].any(cell => not cell.is_empty()) and not cells[1..].any(cell => is_figure(cell))
 }
 
-fn are_headings(cells: [Text], above: Layout?) -> Bool {
-  if above is some(layout) { return begins_another_table(cells, layout) }
+fn are_headings(cells: [Text], above: Layout?, currency: Currency) -> Bool {
+  if begins_a_table(cells, above else usual_layout(cells), currency) { return true }
+  if above is not none { return false }
   known = cells.filter_map(cell => column_headed(cell))
   if has_only_words(cells) { return not known.is_empty() }
 
-  // A heading may be a number, such as a year, and a lot may be described by notes.
+  // A heading may be a number, and a lot may be described by notes.
   if cells.get(1) is some(second) and column_headed(second) is not none { return true }
   known.size >= 2 and known.any(column => column is not :rating(_))
 }
 
-fn begins_another_table(cells: [Text], above: Layout) -> Bool {
-  // A title may be a word such as "Variety".
-  if are_figures_blank(cells, above) and not cells.any(cell => holds_figures(column_headed(cell))) {
-    return false
-  }
+// A row with a known heading does, unless it's a title or a lot under the headings above.
+fn begins_a_table(cells: [Text], above: Layout, currency: Currency) -> Bool {
+  known = cells.filter_map(cell => column_headed(cell))
+  if known.is_empty() { return false }
 
-  var hints = 0, is_sure = false
+  // A title may be a word such as "Variety" or "Citrus".
+  is_title =
+    cells[1..].all(cell => column_headed(cell) is none) or not known.any(it => holds_figures(it))
+  if is_title and are_figures_blank(cells, above) { return false }
+
   for at, cell in cells {
-    column = above.get(at) else none
-    if holds_figures(column) and is_figure(cell) { return false }
-    match (column, column_headed(cell) else continue) {
-      // A lot may be described as "Citrus", and its stock given as "Available".
-      (none, :rating(_)) => {}
-      (some(:fact(:stock)), :fact(:stock)) => hints += 1
-      (some(:fact(_) | :rating(_)), _) | (some(:name), :name) => is_sure = true
-      else => hints += 1
-    }
+    column = (above.get(at) else break) else continue
+    if can_fill(column, cell, currency) and not is_year(cell) { return false }
   }
 
-  is_sure or hints >= 2
+  // A lot's figure may also be doubtful or missing, but a column seldom lacks a heading.
+  has_gap = above.find_where(it => holds_figures(it)) is some(at) and cells.get(at) == ""
+  has_amount = cells[1..].any(cell => is_amount(cell))
+  not ((has_gap or has_amount) and only_describes_a_lot(cells, above))
+}
+
+// A lot may be described as "Citrus", and its stock given as "Available".
+fn is_only_a_heading(cell: Str) -> Bool {
+  column_headed(cell) is some(:name | :fact(_)) and cell.lower_ascii() != "available"
+}
+
+// Each known word may describe a lot, and none stands where some other figure should.
+fn only_describes_a_lot(cells: [Text], above: Layout) -> Bool {
+  every at, cell in cells {
+    (word, column) = (column_headed(cell), above.get(at) else none)
+    not is_only_a_heading(cell) and (word is none or word == column or not holds_figures(column))
+  }
 }
 
 // Without headings, the cells are in the order of the page's own table.

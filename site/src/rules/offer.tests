@@ -232,6 +232,24 @@ test "a later table with a known heading is read as it would be alone" (
   expect alone.size == 2 and offer_in(first + second).lots == offer_in(first).lots + alone
 }
 
+test "a heading that begins with a number doesn't hide the known one beside it" {
+  above = each("", "Lot,Available\n", "Lot,Crop,Price\n")
+  second = each("Product,Available,5 kg bags\nBold,9,3", "Product,2026,Stock\nBold,3,9")
+  expect offer_in(above + second).lots == [Lot { ..bold, stock: 9 }]
+}
+
+test "a lot that has a known word beside its figure, or in place of it, doesn't begin a table" {
+  row = each("Lark,Oil,20", "Lark,Citrus,2000", "Lark,Citrus,11-13", "Lark,Available,", "Pine,,")
+  offer = offer_in("Lot,Notes,Price\n{row}\nBold,,35")
+  expect offer.lots.last() == Lot { ..bold, price: 35 }
+  expect offer.lots.size + offer.problems.count(it => it.starts_with("Line 2 is left out")) == 2
+}
+
+test "a row that's read as headings is reported if it could be a lot" {
+  offer = offer_in("Lot,Notes,Price\nLark,{each("Citrus", "Available")},{each("POA", "2026")}")
+  expect offer.problems.has("Line 2 is read as headings. If it’s a lot, remove it.")
+}
+
 // Blanks are most of these, so that a drawn row often has nothing else.
 const cell_texts: List<Text> = ["", " ", "\u{a0}", `""`, "n/a", "3"]
 
@@ -277,6 +295,9 @@ test "the limits that README.md gives for a paste are the reader's" {
     == [Lot { id: unsaved_id, name: "Total", stock: 500 }]
   expect offer_in("Wren,12.4,1.8,1,200").lots == [Lot { ..wren, stock: 1, price: 200 }]
   expect offer_in("Wren,12.4\nLark,9\t2").lots == [Lot { id: unsaved_id, name: "Lark,9", alpha: 2 }]
+  expect offer_in("Lot,Price\nBold,35\nLot,Stock\nBold,9").lots == [Lot { ..bold, price: 35 }]
+  expect offer_in("Lot,Crop,Price\nProduct,Stock,26\nBold,9,35").lots[1..]
+    == [Lot { ..bold, price: 35 }]
 }
 
 test "a paste neither sets nor clears a bag size" {

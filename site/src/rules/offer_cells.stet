@@ -56,6 +56,17 @@ pub fn is_figure(cell: Str) -> Bool {
   says_unknown(cell) or text.bytes.first() is some('0'..='9')
 }
 
+// Whether a cell begins with a crop's year, as a heading such as "2026 price" does.
+pub fn is_year(cell: Str) -> Bool {
+  digits = cell.bytes.find_where(byte => not byte.is_digit()) else cell.size
+  cell.first_bytes(digits).to_int() is some(2010..=2049)
+}
+
+// Whether a cell is a figure with at most a unit, as "100 lb" is and the heading "5 kg bags" isn't.
+pub fn is_amount(cell: Str) -> Bool {
+  is_figure(cell) and not is_year(cell) and cell.words().list().size <= 2
+}
+
 // Whether a cell's point stands where a mark for thousands would, as in "€1.200/kg".
 pub fn may_group_thousands(cell: Str) -> Bool {
   (before, some(after)) = cell.cut('.') else return false
@@ -97,6 +108,13 @@ pub fn fill(edit lot: Lot, column: Column, cell: Str, currency: Currency) {
       n => Rating.of(try Tenths.from_float(n, :half_up)),
     )
   }
+}
+
+// Whether a cell has a figure that this column would take.
+pub fn can_fill(column: Column, cell: Str, currency: Currency) -> Bool {
+  var lot = Lot { id: 0, name: "Any" }
+  fill(edit lot, column, cell, currency) catch _ { return false }
+  column != Column.name and not cell.is_empty()
 }
 
 fn read_cell<T: Owned>(cell: Str, units: [Str], wanted: Str, check: fn(F64) -> T?) -> T?
