@@ -129,3 +129,35 @@ test "a second table's pounds aren't saved as kilos" {
   expect facts(tab, "Sunfleck") == ["13.8%", "2.6", "140 kg", "$48.00"]
   expect facts(tab, "Foxfire") == ["12.1%", "2.2", "55 kg", "$36.00"]
 }
+
+test "rows with ditto marks are reported, and the rows around them are saved" {
+  rows = [
+    ("Lot", "Origin", "Alpha,Oil,Stock,Price"),
+    ("Sunfleck", "NZ", "13.8,2.6,150,49"),
+    ("Tidewater", `"`, "9.2,1.4,220,31"),
+    ("Ironbark", `"`, "16.5,3.1,180,28"),
+    ("Foxfire", "US", "12.1,2.2,60,37"),
+  ]
+  (separator, is_origin_last) = each(("\t", false), (",", false), ("\t", true))
+  lines = rows.map(((name, origin, figures)) => {
+    if is_origin_last { "{name},{figures},{origin}" } else { "{name},{origin},{figures}" }
+  })
+
+  tab = open_tab("/")
+  problems = paste(tab, lines.join("\n").replace(",", separator))
+  expect problems[1..].map(it => Text(it.cut(':').0))
+    == ["Line 3 is left out", "Line 4 is left out"]
+  tab.click("Lots")
+  expect facts(tab, "Sunfleck") == ["13.8%", "2.6", "150 kg", "$49.00"]
+  expect facts(tab, "Tidewater") == ["9.2%", "1.4", "220 kg", "$30.00"]
+  expect facts(tab, "Ironbark") == ["16.5%", "3.1", "180 kg", "$29.00"]
+  expect facts(tab, "Foxfire") == ["12.1%", "2.2", "60 kg", "$37.00"]
+}
+
+test "a quoted cell may run over two lines" {
+  tab = open_tab("/")
+  expect paste(tab, "Lot,Notes,Price\nFoxfire,\"two\nlines\",37\nIronbark,x,30")
+    == ["Column 2, “Notes”, is ignored."]
+  tab.click("Lots")
+  expect facts(tab, "Foxfire")?.last() == "$37.00" and facts(tab, "Ironbark")?.last() == "$30.00"
+}
