@@ -101,6 +101,8 @@ Aroma difference, beer lost and cost per liter are only tested, on every screen.
 - A pasted row with no headings is read in the order of the Lots table, and leaves the ratings alone unless it has one. One known word, such as "Price", makes a row of words the headings. If none of a list's first headings is known, its rows are left out.
 - A later row with a known heading begins a new table, unless it has a figure that fits the headings above it. A year from 2010 to 2049 doesn't count as one. So a table is still read under the earlier one's headings if it has no known heading, or has one such as "26" or "-" in a figure's column. Check the preview.
 - "Available" and a note such as "Citrus" may describe a lot. So a row with no other known word is also taken for a lot if it has any amount, or leaves the first figure blank. Otherwise it's read as headings, and its line is reported.
+- A row with a cell that's only `"` is left out and reported. If it's a row of headings, the rows below still keep to its other headings.
+- Some quoted cells can't be told from a ditto mark, so each of their lines is left out and reported too. They're `""""`, one that begins with a separator or a line break, and one of several lines that holds a separator and has its closing quote alone. The same goes for the lines from a ditto mark to a cell such as `5"`, if that has the next quote. Two lone quotes are always ditto marks, and the lines between them are read as rows.
 - A column that's headed with another unit or currency is ignored and reported. "1,200" is doubtful, and so is a stock or a price of "1.200", unless another figure in its row has a decimal point.
 - A paste has these limits: a "Total" row with a figure is read as a lot, an unquoted 1,200 in a comma list is two cells, a whole list has one separator, which is a tab if it has any, and a name is read only once, even if it's in two tables.
 - The currency is only a sign, and nothing is converted.

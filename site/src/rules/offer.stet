@@ -8,6 +8,7 @@ import ./offer_cells {
   BadCell, Column, can_fill, column_headed, fill, has_foreign_sign, is_amount, is_figure, is_year,
   may_group_thousands,
 }
+import ./offer_quotes { ditto, quote_dittos, separator_of }
 import ./recipe { Currency }
 
 // A lot that's already on the bench has its id here, and keeps any figure that has no column.
@@ -17,9 +18,9 @@ pub data Offer { lots: List<Lot> = [], problems: List<Text> = [] }
 type Layout = List<Column?>
 
 pub fn read_offer(text: Str, bench: Bench) -> Offer {
-  separator = if text.has('\t') { '\t' } else { csv.guess_separator(text) }
-  repaired =
-    csv.repair(text, separator, csv.Leniency { quotes: :allow_bare, trim_around_quotes: true })
+  separator = separator_of(text)
+  leniency = csv.Leniency { quotes: :allow_bare, trim_around_quotes: true }
+  repaired = csv.repair(quote_dittos(text, separator), separator, leniency)
   var rows = csv.reader(repaired, separator), offer = Offer {}
   var headings: Layout? = none
 
@@ -32,8 +33,17 @@ pub fn read_offer(text: Str, bench: Bench) -> Offer {
     }
 
     if not has_row { break }
-    cells = rows.row.map(cell => Text(unicode.trim(cell)))
-    width = 1 + (cells.find_last_where(cell => not cell.is_empty()) else continue)
+    written = rows.row.map(cell => Text(unicode.trim(cell)))
+    width = 1 + (written.find_last_where(cell => not cell.is_empty()) else continue)
+    has_ditto = written.has(ditto)
+    if has_ditto {
+      offer.problems.push(
+        "Line {rows.line} is left out: a lone {ditto} may be a ditto mark, so write that cell out."
+      )
+    }
+
+    // A row of headings still governs the rows below it, even with a ditto mark for one.
+    cells = written.map(cell => if cell == ditto { Text("") } else { cell })
     if are_headings(cells, headings, bench.recipe.currency) {
       if headings is not none and not cells.any(cell => is_only_a_heading(cell)) {
         offer.problems.push("Line {rows.line} is read as headings. If it’s a lot, remove it.")
@@ -46,6 +56,7 @@ pub fn read_offer(text: Str, bench: Bench) -> Offer {
       )
     } else {
       if has_only_words(cells) { doubtful_width = width }
+      if has_ditto { continue }
       offer.add_row(cells, (copy headings) else usual_layout(cells), bench) catch e {
         offer.problems.push("Line {rows.line} is left out: {e.reason}.")
       }
