@@ -34,3 +34,39 @@ test "the arrow keys pass over the replacement, and swap with it only by stoppin
   expect tab.value("Replacement") == "2" and tab.value("Fallback 1") == "6"
   expect plan_totals(tab)[0] == "$5,644.41"
 }
+
+const lists: List<Text> = [
+  "Replacement", "Fallback 1", "Fallback 2", "Pace", "Stretch over", "Bittering lot",
+]
+
+fn saved(tab: BrowserTab) -> Text? { tab.stored(:local, "bench") }
+
+fn shown(tab: BrowserTab) -> List<Text> { lists.map(list => tab.value(list)) + plan_totals(tab) }
+
+fn open_full_plan() -> BrowserTab {
+  tab = open_plan("Foxfire")
+  tab.type("Fallback 1", "Tidewater")
+  tab.type("Fallback 2", "Ironbark")
+  tab
+}
+
+test "any way through a list ends as picking its last choice does, and is one step for Undo" {
+  set_time_limit(120s)
+  list = lists[each(0..lists.size)]
+  tab = open_full_plan()
+  before = saved(tab)
+  for route in ["home down down down", "end up up up up", "up up up down", "f t i s e n end"] {
+    tab.focus(list)
+    for key in route.words() { tab.press(key) }
+    (choice, on_stopping) = (tab.value(list), shown(tab))
+    tab.press("tab")
+    by_keys = saved(tab)
+    expect shown(tab) == on_stopping or choice == ""  // Then a later fallback moves up.
+    if by_keys != before { tab.click("Undo") }
+    expect saved(tab) == before
+
+    tab.type(list, choice)
+    expect saved(tab) == by_keys
+    if by_keys != before { tab.click("Undo") }
+  }
+}
