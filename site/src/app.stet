@@ -71,7 +71,11 @@ view Masthead() {
     <hgroup>
       <h1>"Hop Substitution Bench"</h1>
       <p>
-        beer = if @screen is :compare | :stretch | :plan { store.recipe } else { store.bench.recipe }
+        beer = if @screen is :compare | :stretch | :plan {
+          store.recipe
+        } else {
+          store.bench.recipe
+        }
         "Replacing {beer.hop.name} in {beer.name}"
         if store.is_example { " (an invented example)" }
       </p>
