@@ -19,7 +19,7 @@ It's written in Stet, whose pages are experimental. It has only been tried in Ch
 
 ## How a shortage is planned
 
-- **Choices.** A plan has a replacement, a pace, a stretch length, up to two fallbacks and perhaps a bittering lot. They're saved with the bench, and "Use this plan" replaces them all. Choosing a replacement that's already in the plan swaps the two. Removing a lot or a blend takes it out of the plan, and the rest move up. With no replacement left, there's no plan.
+- **Choices.** A plan has a replacement, a pace, a stretch length, up to two fallbacks and perhaps a bittering lot. They're saved with the bench, and "Use this plan" replaces them all. Choosing a replacement that's already in the plan swaps the two. As keys move a closed list, Plan shows what each choice would give, but saves only the one that you stop on, when you leave the list or press Enter. Removing a lot or a blend takes it out of the plan, and the rest move up. With no replacement left, there's no plan.
 - **Batches.** There are as many as "Batches to cover", even if that cuts the stretch short. The old hop is spent as on Stretch, and one replacement makes up the rest of each batch. When a whole batch doesn't fit what's left, the next fallback with which it fits takes over for good. If there's none, the plan stops, and names the lots that were short for the last one tried. An unknown stock is never drawn on.
 - **Passed over.** A replacement that lacks a lab figure for one of its additions isn't tried, and Plan names the figure, even if its turn never comes. If all are passed over, the plan covers no batch.
 - **Bittering lot.** It supplies all of every boil addition longer than 20 minutes, in every batch, matched on alpha acid. The pace then spends the old hop as if the other additions were the whole recipe. It counts in aroma, beer lost and cost, and may also be a replacement or in one. The plan stops if it runs out or lacks alpha acid. With no long boil, or only one of 0 g, it's unused.

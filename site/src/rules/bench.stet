@@ -223,10 +223,18 @@ pub fn Bench.save_blend(edit self, take mix: Blend) {
 // Replaces any earlier plan. Another tab may just have removed something that it names.
 pub fn Bench.use_plan(edit self, take chosen: Choices) { @plan = narrowed(chosen, @lots, @blends) }
 
+// A choice of something that another tab has removed leaves the plan as it is.
 pub fn Bench.choose(edit self, choice: Choice) {
   var chosen = copy @plan else return
   chosen.apply(choice)
-  @use_plan(chosen)
+  if names_only(chosen, @lots, @blends) { @plan = chosen }
+}
+
+// The bench as it would be after this choice.
+pub fn Bench.trying(self, choice: Choice?) -> Bench {
+  var tried = copy self
+  if choice is some(made) { tried.choose(made) }
+  tried
 }
 
 // Appraises a mix that needn't be on the bench.

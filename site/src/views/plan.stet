@@ -11,7 +11,7 @@ import ./plan_choices { PlanChoices }
 pub const title_id = "plan-title"
 
 pub view Plan(on.start) {
-  live lineup = store.bench.lineup()
+  live lineup = plan_choices.shown_bench.lineup()
 
   <div class="screen whole-plan">
     <header class="screen-title">
@@ -26,7 +26,7 @@ pub view Plan(on.start) {
         </button>
       }
     </header>
-    if store.bench.plan is some(chosen) and @lineup is some(lineup) {
+    if plan_choices.shown_bench.plan is some(chosen) and @lineup is some(lineup) {
       <Planned chosen={chosen} lineup={lineup}/>
     } else {
       <p class="panel row">

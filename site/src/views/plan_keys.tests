@@ -1,6 +1,6 @@
 // Plan's lists, worked by the keyboard without opening them.
-import test_tabs { BrowserTab, css, open_tab }
-import ./planning { coverage_lines, open_plan, plan_totals, the_blend }
+import test_tabs { BrowserTab, open_tab, wait }
+import ./planning { coverage_lines, open_plan, plan_totals, remove_lot, the_blend }
 
 with test_tabs
 
@@ -69,4 +69,44 @@ test "any way through a list ends as picking its last choice does, and is one st
     expect saved(tab) == by_keys
     if by_keys != before { tab.click("Undo") }
   }
+}
+
+test "a choice that a key has reached is shown at once, and saved however the list is left" {
+  tab = open_plan("Foxfire")
+  before = saved(tab)
+  step_to(tab, "Fallback 1", "down", "7")
+  expect plan_totals(tab)[0] == "$5,177.09" and saved(tab) == before
+  match each("tab", "enter", "Lots", "reload") {
+    "tab" => {
+      tab.press("tab")
+      expect tab.is_focused("Fallback 2")
+    }
+    "enter" => tab.press("enter")
+    "Lots" => tab.click("Lots")
+    else => tab.reload()
+  }
+
+  expect saved(tab)?.contains(`"replacement_ids":[6,7]`) == true
+}
+
+test "a choice that's being tried keeps another tab's change, and lapses if its lot is removed" {
+  tab = open_plan("Foxfire")
+  other = open_tab("/")
+  other.click("Plan")
+  step_to(tab, "Replacement", "up", "5")
+  other.type("Pace", "Even split")
+  is_removed = each(true, false)
+  if is_removed { remove_lot(other, "Ironbark") }
+  tab.press("tab")
+  expect shown(tab)[..4] == [if is_removed { "6" } else { "5" }, "", "", "even"]
+  expect shown(other) == shown(tab)
+}
+
+test "a pick from a list that a key has opened is saved at once" {
+  tab = open_plan("Foxfire")
+  tab.focus("Fallback 1")
+  tab.key_down("shift")  // Like the key that opens a list, it's never seen to come up.
+  wait(1s)
+  tab.type("Fallback 1", the_blend)
+  expect saved(tab)?.contains(`"replacement_ids":[6,7]`) == true
 }
