@@ -33,7 +33,7 @@ It's written in Stet, whose pages are experimental. It has only been tried in Ch
 
 The proofs are about the calculations in rules/. They hold for any answer that's given, but don't promise that a calculation finishes. These steps around them are only tested, and every rule below relies on them:
 
-- Reading a paste, saving and Undo. REVIEWS.md has the known bugs.
+- Reading a paste, saving and Undo. Their known bugs are listed below.
 - That every lot and blend gets a column, with a blend's lots and shares as you saved them.
 - That Plan works from the replacement, fallbacks, pace, length and bittering lot that you chose.
 - What the page draws and prints, and the written arithmetic. Page breaks are tested by printing to PDF, on Letter and A4.
@@ -66,8 +66,8 @@ The proofs are about the calculations in rules/. They hold for any answer that's
 - Only tested: each line's cost and the total, and that a bag size changes no dose, brew sheet, ranking or cost per liter.
 
 **The old hop never reads like a lot on offer.**
-- Proved: the name that's worked out for the old hop differs from every lot's by more than capitals and spacing. It's the name that you typed unless a lot has that, and nothing else in the recipe changes.
-- Only tested: the words "(old stock)", and that Compare, Stretch, Plan and their arithmetic all use that name.
+- Proved: the name that's worked out for the old hop matches no lot's. It's the name that you typed unless that matches one, and nothing else in the recipe changes.
+- Only tested: that names match whatever their capitals or spacing, the words "(old stock)", and that Compare, Stretch, Plan and their arithmetic all use that name.
 
 **A missing lab figure is shown as unknown, and never helps a candidate win.**
 - Proved: a column uses its lots as they were saved, with no gap filled in.
@@ -114,11 +114,30 @@ Aroma difference, beer lost and cost per liter are only tested, on every screen.
 - Stretch follows the best candidate that can be dosed, until one is chosen there. So a weight can change whose grams are shown, though not what's in anyone's plan.
 - The browser's storage is the only copy, and there's no export. A browser that's killed can lose its last minute of saves. A saved bench that can't be read is set aside under the key `bench.unread`, which the page can't open.
 
+## Known bugs and limits
+
+These bugs are open, under their numbers in REVIEWS.md:
+
+- **4.** With a lot's dialog open, if another tab undoes adding that lot and adds a different one, saving the dialog overwrites the new lot.
+- **5.** In a paste with no headings, a row of words such as `Wren,,,,POA` shuts out the rows below it. They're reported.
+- **6.** Stretch cuts off a lot's long name above its column of grams.
+- **9.** With one rating missing, the arithmetic for aroma calls the known notes' products unknown too.
+- **10.** After a failed save, Undo can erase what another tab has saved since.
+
+The reviews' questions are left as they were:
+
+- A line of units below a paste's headings, such as `,lb,$/lb`, doesn't stop its figures from being read as kilos.
+- Lots whose names differ only in the kind of apostrophe or space are two stocks, though they read alike. Rename one.
+- Stretch suggests 2 batches for a lot that isn't rated.
+- A plan may stop while there's old hop left, counts a batch that leaves no beer, and may say that a replacement takes batches that are all old hop.
+- Removing a lot doesn't say if the plan went too, and a double click on an addition's Remove removes two.
+- A German or Dutch browser refuses a gravity of 1.052, and takes 1,0520.
+
 ## The code
 
 In site/src, rules/ has the brewing and the claims, workings/ writes out the arithmetic, store.stet has what's saved, and views/ draws it. The claims judge doses and stock by rules/matching.stet and rules/stock.stet. Those repeat some of the code's arithmetic on purpose, so don't merge them with it. The same goes for the model in rules/slow_plan.tests.
 
-A Stretch card's batches are in rules/plan.stet. The Plan screen goes from choices.stet, which is saved, through schedule.stet and brew_book.stet to order.stet.
+A Stretch card's batches are in rules/plan.stet. The Plan screen goes from choices.stet, which is saved, through schedule.stet and brew_book.stet to order.stet. A page test can't split a page into sheets of paper, so test/printed_sheets.py has Chromium print them.
 
 It uses Stet's look, data_table, dialog, tabs, toasts, tooltips, MultiSelect, undo and icons. These parts were left:
 

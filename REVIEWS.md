@@ -1,5 +1,7 @@
 # Reviews
 
+Bugs 1, 2, 3, 7 and 8 have since been fixed. README.md lists those that are open.
+
 ## 2027-01-08, at 8232b2b
 
 All of this was tried on the built page in Chromium, and the program wasn't changed.
