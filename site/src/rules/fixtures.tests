@@ -3,6 +3,7 @@ import ./dosing { Bill, Part, matched_bill }
 import ./appraisal { Appraisal, Candidate }
 import ./hops { Lot }
 import ./scale { Scale }
+import ./ranking { Weights }
 import ./recipe { Addition, HouseHop, Recipe }
 import ./schedule { Lineup }
 import ./stretch { Pace }
@@ -49,6 +50,8 @@ pub const mild = Lot {
   price: 15,
   ratings: [4, 2, 2, 1, 1, 3],
 }
+
+pub const even_weights = Weights { values: [10, 10, 10, 10] }
 
 pub fn alone(lot: Lot) -> List<Part> { [Part { lot, share: 100 }] }
 

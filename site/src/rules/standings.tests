@@ -1,11 +1,10 @@
-import ./fixtures { bold, field_of, mild }
+import ./fixtures { bold, even_weights, field_of, mild }
 import ./hops { Lot }
 
-const even = Weights { values: [10, 10, 10, 10] }
 const untested = Lot { ..mild, oil: none }
 
 fn outcome(lots: [Lot]) -> (Verdict, Size?) {
-  (verdict(field_of(lots), even), runner_up(field_of(lots), even))
+  (verdict(field_of(lots), even_weights), runner_up(field_of(lots), even_weights))
 }
 
 // With even weights, Mild is ahead of Bold.

@@ -1,19 +1,17 @@
-import ./fixtures { bold, field_of, mild }
-
-// Mild leads by 10 × (269.4 − 221.3), which is 481.
-const even = Weights { values: [10, 10, 10, 10] }
+import ./fixtures { bold, even_weights, field_of, mild }
 
 fn bold_wins_at(criterion: Criterion, weights: Weights) -> Weight? {
   tipping_weight(sweep(field_of([bold, mild]), weights, criterion), weights.get(criterion), 0)
 }
 
 test "the runner-up wins by more weight on its strengths, or less on the leader's" {
-  // Each step is worth 55.6, 33.4, 24.1 and 50 of that lead.
-  expect Criterion.all.map(criterion => bold_wins_at(criterion, even)) == [1, 25, 30, 0]
+  // Mild leads by 10 × (269.4 − 221.3), which is 481. Each step is worth 55.6, 33.4, 24.1 and 50
+  // of that lead.
+  expect Criterion.all.map(criterion => bold_wins_at(criterion, even_weights)) == [1, 25, 30, 0]
 }
 
 test "there's no such weight if the lead is too large" {
-  expect bold_wins_at(:cost, even.changed(:aroma, 100)) is none
+  expect bold_wins_at(:cost, even_weights.changed(:aroma, 100)) is none
 }
 
 test "a challenger that only wins in the middle is found from either side" {

@@ -1,7 +1,6 @@
 import test_tabs { BrowserTab, css }
-import ./planning {
-  coverage_lines, edit_lot, edit_recipe, open_plan, order_lines, plan_totals, the_blend,
-}
+import ./editing { edit_lot, edit_recipe }
+import ./planning { coverage_lines, open_plan, order_lines, plan_totals, the_blend }
 
 with test_tabs
 

@@ -1,6 +1,7 @@
 // The old hop, while a lot on offer has its name.
 import test_tabs { BrowserTab, css, open_tab }
-import ./planning { edit_lot, edit_recipe, open_plan, order_lines, paste, plan_totals, use_plan }
+import ./editing { edit_lot, edit_recipe, paste }
+import ./planning { open_plan, order_lines, plan_totals, use_plan }
 
 with test_tabs
 

@@ -1,8 +1,7 @@
 import test_tabs { css }
+import ./editing { edit_lot, edit_recipe, remove_lot }
 import ./pages { arithmetic }
-import ./planning {
-  coverage_lines, edit_lot, edit_recipe, open_plan, order_lines, plan_totals, remove_lot, the_blend,
-}
+import ./planning { coverage_lines, open_plan, order_lines, plan_totals, the_blend }
 
 with test_tabs
 

@@ -1,9 +1,8 @@
 // The order of lots that are sold in bags.
 import test_tabs { BrowserTab, css }
+import ./editing { edit_lot, edit_recipe, paste }
 import ./pages { arithmetic }
-import ./planning {
-  coverage_lines, edit_lot, edit_recipe, open_plan, order_lines, plan_totals, the_blend,
-}
+import ./planning { coverage_lines, open_plan, order_lines, plan_totals, the_blend }
 
 with test_tabs
 
@@ -79,11 +78,7 @@ test "bags don't move a fallback's turn, and need no price" {
 test "a bag size outlasts a paste, and follows Undo, Redo and a reload" {
   tab = open_plan(the_blend)
   set_bags(tab, "Sunfleck", "5")
-  tab.click("Lots")
-  tab.click("Paste lots")
-  tab.type("Rows", "Name, Price\nSunfleck, 50")
-  tab.click("Save 1 lot")
-  tab.click("Plan")
+  expect paste(tab, "Name, Price\nSunfleck, 50").is_empty()
   expect order_lines(tab)[0] == "Sunfleck 12 bags of 5 kg 1.12 kg spare | 60 kg | $3,000.00 | 90 kg"
   expect plan_totals(tab)[0] == "$5,649.24"
   for _ in 0..2 { tab.click("Undo") }
@@ -133,6 +128,7 @@ fn all_but_the_order(tab: BrowserTab) -> List<Text> {
     shown.push(tab.screen())
   }
 
+  tab.click("Plan")
   shown
 }
 

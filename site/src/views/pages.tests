@@ -3,9 +3,8 @@ import json
 import test_tabs { BrowserTab, css, open_tab }
 import ../rules/bench { Bench }
 import ../rules/blend { Blend, Ingredient }
-import ../rules/fixtures { bold, mild, pale }
+import ../rules/fixtures { bold, even_weights, mild, pale }
 import ../rules/hops { Lot }
-import ../rules/ranking { Weights }
 
 pub const fifth_bold = Blend {
   id: 3,
@@ -16,7 +15,7 @@ pub const fifth_bold = Blend {
 pub fn open_bench(lots: [Lot] = [bold, mild], blends: [Blend] = []) -> BrowserTab {
   tab = open_tab("/")
   tab.store(:local, "bench", json.encode(Bench(pale, lots, blends, next_id: 10)))
-  tab.store(:local, "weights", json.encode(Weights { values: [10, 10, 10, 10] }))
+  tab.store(:local, "weights", json.encode(even_weights))
   tab
 }
 

@@ -1,7 +1,8 @@
 import test_tabs { BrowserTab, css, open_tab }
 import ../rules/fixtures { bold }
+import ./editing { paste, preview, reports }
 import ./pages { column_names, fifth_bold, open_bench, row }
-import ./planning { open_plan, paste, plan_totals, the_blend }
+import ./planning { open_plan, plan_totals, the_blend }
 
 with test_tabs
 
@@ -10,8 +11,7 @@ test "pasted rows are previewed with their problems, and then become columns" {
   tab.click("Paste lots")
   expect tab.is_disabled("Save 0 lots")
   tab.type("Rows", "Mild,5,1,140,15,4,2,2,1,1,3\nOdd,5,99\nbold,20,4,40")
-  expect tab.texts(css(".problems li"))
-    == ["Line 2 is left out: “99” isn’t an oil from 0.1 to 10 mL/100 g."]
+  expect reports(tab) == ["Line 2 is left out: “99” isn’t an oil from 0.1 to 10 mL/100 g."]
   expect tab.texts(css(".lots tbody td:first-child")) == ["Mild new", "Bold update"]
   tab.click("Save 2 lots")
   expect column_names(tab) == ["Old", "Bold", "Mild"]
@@ -36,12 +36,9 @@ test "a paste that's canceled changes nothing" {
   expect column_names(tab) == ["Old", "Mild", "Bold"] and tab.is_disabled("Undo")
 }
 
-// Opens the example's lots, and previews a paste.
-fn previewing(lines: [Str]) -> BrowserTab {
+fn open_lots() -> BrowserTab {
   tab = open_tab("/")
   tab.click("Lots")
-  tab.click("Paste lots")
-  tab.type("Rows", lines.join("\n"))
   tab
 }
 
@@ -53,14 +50,16 @@ fn facts(tab: BrowserTab, name: Str) -> List<Text>? {
 }
 
 test "a title isn't saved as a lot, and a variety's name doesn't wipe one" {
-  tab = previewing([
+  tab = open_lots()
+  lines = [
     "Spring offer 2027,,,,",
     "Lot,Alpha,Oil,Stock,Price",
     "Sunfleck,,,,",
     "SF-101,13,2.5,80,47",
-  ])
+  ]
+  preview(tab, lines.join("\n"))
   expect tab.texts(css(".paste tbody td:first-child")) == ["SF-101 new"]
-  expect tab.texts(css(".problems li")) == [
+  expect reports(tab) == [
     "Line 1 is left out: it has no figures or ratings.",
     "Line 3 is left out: it has no figures or ratings.",
   ]
@@ -69,13 +68,15 @@ test "a title isn't saved as a lot, and a variety's name doesn't wipe one" {
 }
 
 test "a remark isn't a figure, but a lone stock or “pending” is" {
-  tab = previewing([
+  tab = open_lots()
+  lines = [
     "Lot,Alpha,Oil,Stock,Price,Remarks",
     "Ironbark,,,,,see below",
     "Foxfire,,,60,,",
     "Umber,pending,,,,",
-  ])
-  expect tab.texts(css(".problems li"))
+  ]
+  preview(tab, lines.join("\n"))
+  expect reports(tab)
     == ["Column 6, “Remarks”, is ignored.", "Line 2 is left out: it has no figures or ratings."]
   tab.click("Save 2 lots")
   expect facts(tab, "Ironbark") == ["16.5%", "3.1", "180 kg", "$29.00"]
@@ -85,7 +86,8 @@ test "a remark isn't a figure, but a lone stock or “pending” is" {
 
 test "a paste says that it was saved only if the browser had room" {
   is_full = each(true, false)
-  tab = previewing(["Citrine,12,2,100,14", "Umber,9,1.5,200,20"])
+  tab = open_lots()
+  preview(tab, "Citrine,12,2,100,14\nUmber,9,1.5,200,20")
   tab.set_storage_full(is_full)
   tab.click("Save 2 lots")
   expect tab.texts(css(".lots .swatch"))[6..] == ["Citrine", "Umber"]
@@ -97,8 +99,7 @@ test "pasting again after a failed save says that it's saved only once it is" {
   tab = open_bench()
   for is_full in [true, true, false] {
     tab.set_storage_full(is_full)
-    tab.click("Paste lots")
-    tab.type("Rows", "Citrine,12")
+    preview(tab, "Citrine,12")
     tab.click("Save 1 lot")
     expect tab.stored(:local, "bench")?.contains("Citrine") == not is_full
     expect tab.is_visible("Saved 1 lot.") == not is_full
@@ -122,10 +123,9 @@ test "a second table's figures are saved under its own headings" {
 }
 
 test "a second table's pounds aren't saved as kilos" {
-  tab = open_tab("/")
+  tab = open_lots()
   expect paste(tab, "Lot,Stock\nSunfleck,140\nProduct,Stock (#)\nFoxfire,121")
     == ["Column 2, “Stock (#)”, is ignored.", "Line 4 is left out: it has no figures or ratings."]
-  tab.click("Lots")
   expect facts(tab, "Sunfleck") == ["13.8%", "2.6", "140 kg", "$48.00"]
   expect facts(tab, "Foxfire") == ["12.1%", "2.2", "55 kg", "$36.00"]
 }
@@ -143,11 +143,10 @@ test "rows with ditto marks are reported, and the rows around them are saved" {
     if is_origin_last { "{name},{figures},{origin}" } else { "{name},{origin},{figures}" }
   })
 
-  tab = open_tab("/")
+  tab = open_lots()
   problems = paste(tab, lines.join("\n").replace(",", separator))
   expect problems[1..].map(it => Text(it.cut(':').0))
     == ["Line 3 is left out", "Line 4 is left out"]
-  tab.click("Lots")
   expect facts(tab, "Sunfleck") == ["13.8%", "2.6", "150 kg", "$49.00"]
   expect facts(tab, "Tidewater") == ["9.2%", "1.4", "220 kg", "$30.00"]
   expect facts(tab, "Ironbark") == ["16.5%", "3.1", "180 kg", "$29.00"]
@@ -155,9 +154,8 @@ test "rows with ditto marks are reported, and the rows around them are saved" {
 }
 
 test "a quoted cell may run over two lines" {
-  tab = open_tab("/")
+  tab = open_lots()
   expect paste(tab, "Lot,Notes,Price\nFoxfire,\"two\nlines\",37\nIronbark,x,30")
     == ["Column 2, “Notes”, is ignored."]
-  tab.click("Lots")
   expect facts(tab, "Foxfire")?.last() == "$37.00" and facts(tab, "Ironbark")?.last() == "$30.00"
 }

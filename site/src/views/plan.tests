@@ -1,6 +1,7 @@
 import test_tabs { css, open_tab }
 import ../rules/scale { Criterion }
-import ./planning { coverage_lines, edit_lot, edit_recipe, open_plan, the_blend }
+import ./editing { edit_lot, edit_recipe }
+import ./planning { coverage_lines, open_plan, the_blend }
 
 with test_tabs
 

@@ -1,30 +1,24 @@
-import test_tabs { BrowserTab, css, open_tab }
-import ./planning {
-  coverage_lines, edit_lot, edit_recipe, open_plan, remove_lot, the_blend, use_plan,
-}
+import test_tabs { css, open_tab }
+import ./editing { edit_lot, edit_recipe, remove_lot }
+import ./planning { coverage_lines, open_plan, plan_lists, shown_choices, the_blend, use_plan }
 
 with test_tabs
 
-// A lot or a blend is given by its id in rules/example.stet.
-fn shown_choices(tab: BrowserTab) -> List<Text> {
-  labels = ["Replacement", "Fallback 1", "Fallback 2", "Pace", "Stretch over", "Bittering lot"]
-  labels.map(label => tab.value(label))
-}
-
 test "each choice is saved, and is one step for Undo" {
   tab = open_plan("Foxfire", pace: "Even split")
-  expect shown_choices(tab) == ["6", "", "", "even", "5", ""] and tab.is_disabled("Fallback 2")
-  changes = [
-    ("Replacement", "Tidewater"),
-    ("Fallback 1", the_blend),
-    ("Fallback 2", "Sunfleck"),
-    ("Pace", "Old stock first"),
-    ("Stretch over", "12 batches"),
-    ("Bittering lot", "Ironbark"),
+  expect shown_choices(tab) == ["Foxfire", "None", "None", "Even split", "5 batches", "None"]
+  expect tab.is_disabled("Fallback 2")
+  changes: List<Text> = [
+    "Tidewater",
+    the_blend,
+    "Sunfleck",
+    "Old stock first",
+    "12 batches",
+    "Ironbark",
   ]
-  for (field, entry) in changes {
+  for at, list in plan_lists {
     before = shown_choices(tab)
-    tab.type(field, entry)
+    tab.type(list, changes[at])
     tab.click("Undo")
     expect shown_choices(tab) == before
     tab.click("Redo")
@@ -32,7 +26,7 @@ test "each choice is saved, and is one step for Undo" {
 
   tab.reload()
   tab.click("Plan")
-  expect shown_choices(tab) == ["2", "7", "1", "sudden", "12", "5"]
+  expect shown_choices(tab) == changes
 }
 
 test "fallbacks swap and move up, and a card replaces the whole plan" {
@@ -41,11 +35,12 @@ test "fallbacks swap and move up, and a card replaces the whole plan" {
   tab.type("Fallback 2", "Tidewater")
   tab.type("Bittering lot", "Ironbark")
   tab.type("Replacement", "Tidewater")
-  expect shown_choices(tab) == ["2", "1", "6", "taper", "5", "5"]
+  expect shown_choices(tab)
+    == ["Tidewater", "Sunfleck", "Foxfire", "Taper", "5 batches", "Ironbark"]
   tab.type("Fallback 1", "None")
-  expect shown_choices(tab) == ["2", "6", "", "taper", "5", "5"]
+  expect shown_choices(tab) == ["Tidewater", "Foxfire", "None", "Taper", "5 batches", "Ironbark"]
   use_plan(tab, the_blend, pace: "Old stock first")
-  expect shown_choices(tab) == ["7", "", "", "sudden", "5", ""]
+  expect shown_choices(tab) == [the_blend, "None", "None", "Old stock first", "5 batches", "None"]
 }
 
 test "Plan says when the bittering lot runs out, lacks alpha acid or is unused" {
@@ -88,6 +83,6 @@ test "two tabs edit the one plan, and keep each other's changes" {
   tab.type("Bittering lot", "Ironbark")
   remove_lot(other, "Foxfire")
   tab.type("Pace", "Even split")
-  expect shown_choices(tab) == ["1", "", "", "even", "5", "5"]
+  expect shown_choices(tab) == ["Sunfleck", "None", "None", "Even split", "5 batches", "Ironbark"]
   expect shown_choices(other) == shown_choices(tab)
 }

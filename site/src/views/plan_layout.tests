@@ -7,7 +7,8 @@ import ../rules/choices { Choices }
 import ../rules/fixtures { bold, pale }
 import ../rules/hops { BagSize, Lot }
 import ../rules/recipe { Recipe }
-import ./planning { coverage_lines, edit_lot, open_plan, remove_lot, the_blend }
+import ./editing { edit_lot, remove_lot }
+import ./planning { coverage_lines, open_plan, the_blend }
 
 with test_tabs
 

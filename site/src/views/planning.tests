@@ -16,37 +16,15 @@ pub fn open_plan(replacement: Str, pace: Str = "Taper") -> BrowserTab {
   tab
 }
 
-// These four edit the bench, and come back to Plan.
-pub fn edit_recipe(tab: BrowserTab, field: Str, entry: Str) {
-  tab.click("Recipe")
-  tab.type(field, entry)
-  tab.click("Plan")
-}
+pub const plan_lists: List<Text> = [
+  "Replacement", "Fallback 1", "Fallback 2", "Pace", "Stretch over", "Bittering lot",
+]
 
-pub fn edit_lot(tab: BrowserTab, name: Str, field: Str, entry: Str) {
-  tab.click("Lots")
-  tab.click("Edit {name}")
-  tab.type(field, entry)
-  tab.click("Save lot")
-  tab.click("Plan")
-}
+// The option that each of those lists shows.
+pub fn shown_choices(tab: BrowserTab) -> List<Text> { tab.texts(css(".choices option:checked")) }
 
-pub fn remove_lot(tab: BrowserTab, name: Str) {
-  tab.click("Lots")
-  tab.click("Edit {name}")
-  tab.click("Remove")
-  tab.click("Plan")
-}
-
-// This gives what the paste's preview reported.
-pub fn paste(tab: BrowserTab, rows: Str) -> List<Text> {
-  tab.click("Lots")
-  tab.click("Paste lots")
-  tab.type("Rows", rows)
-  problems = tab.texts(css(".problems li"))
-  tab.click(css(".paste button.primary"))
-  tab.click("Plan")
-  problems
+pub fn shown_in(tab: BrowserTab, list: Str) -> Text {
+  shown_choices(tab)[plan_lists.find(list) else panic("Plan has no such list")]
 }
 
 pub fn coverage_lines(tab: BrowserTab) -> List<Text> { tab.texts(css(".coverage > *")) }
