@@ -1,6 +1,7 @@
 // The old hop, while a lot on offer has its name.
 import test_tabs { BrowserTab, css, open_tab }
-import ./editing { edit_lot, edit_recipe, paste }
+import ./editing { edit_lot, edit_recipe, paste, preview }
+import ./pages { column_names }
 import ./planning { open_plan, order_lines, plan_totals, use_plan }
 
 with test_tabs
@@ -74,4 +75,34 @@ test "“(old stock)” isn't cut off above Stretch's column of grams" {
   tab.click("Stretch")
   heading = css(".batches th", text: "Parson’s Gold (old stock)")
   expect tab.is_visible(heading) and not tab.overflows_horizontally(heading)
+}
+
+test "the masthead marks the old hop just on the screens that set it beside the lots" {
+  tab = open_tab("/")
+  _ = paste(
+    tab,
+    "Lot,Alpha,Oil,Stock,Price\nLODESTAR,9.5,1.6,200,35\nLodestar (old stock),10,1.8,50,20",
+  )
+  marked = "Lodestar (old stock 2)"
+  expect column_names(tab)[0] == marked
+  for screen in ["Compare", "Stretch", "Plan"] {
+    tab.click(screen)
+    expect tab.texts(css(".masthead p")) == ["Replacing {marked} in Towpath Pale"]
+  }
+
+  for screen in ["Lots", "Estimates", "Recipe"] {
+    tab.click(screen)
+    expect tab.texts(css(".masthead p")) == ["Replacing Lodestar in Towpath Pale"]
+  }
+
+  expect tab.is_visible("Additions of Lodestar")
+}
+
+test "an extra space makes another lot, but doesn't tell the old hop from one" {
+  tab = open_tab("/")
+  preview(tab, "Lot,Price\nParson’s  Gold,18")
+  expect tab.texts(css(".paste .badge")) == ["new"]
+  tab.click("Cancel")
+  edit_recipe(tab, "Hop", "Parson’s  Gold")
+  expect column_names(tab)[0].ends_with("Gold (old stock)")
 }

@@ -159,3 +159,32 @@ test "a quoted cell may run over two lines" {
     == ["Column 2, “Notes”, is ignored."]
   expect facts(tab, "Foxfire")?.last() == "$37.00" and facts(tab, "Ironbark")?.last() == "$30.00"
 }
+
+test "a list with every kind of row is read and reported in order" {
+  tab = open_lots()
+  lines = [
+    "Spring offer,,,",
+    "Lot,Aroma,Alpha,Price",
+    "Wren,Citrus,12,30",
+    "Lark,Citrus,11-13,POA",
+    `Tern,",9,25`,
+    "Rook,Pine,pending,22",
+    "Product,Stock,2026 crop",
+    "Foxfire,70,yes",
+    "Wren,40,yes",
+  ]
+  preview(tab, lines.join("\n"))
+  expect tab.texts(css(".paste tbody td")).chunks(11).map(cells => cells[..5].join(" | ")) == [
+    "Wren new | 12% | unknown | unknown | $30.00",
+    "Rook new | unknown | unknown | unknown | $22.00",
+    "Foxfire update | 12.1% | 2.2 | 70 kg | $36.00",
+  ]
+  expect reports(tab) == [
+    "Line 1 is left out: it has no figures or ratings.",
+    "Column 2, “Aroma”, is ignored.",
+    "Line 4 is left out: “11-13” isn’t an alpha acid from 0.5 to 40%.",
+    `Line 5 is left out: a lone " may be a ditto mark, so write that cell out.`,
+    "Column 3, “2026 crop”, is ignored.",
+    "Line 9 is left out: Wren is listed twice, and each lot needs its own name.",
+  ]
+}

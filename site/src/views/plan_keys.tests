@@ -112,3 +112,16 @@ test "a pick from a list that a key has opened is saved at once" {
   tab.type("Fallback 1", the_blend)
   expect saved_replacements(tab) == ["Foxfire", the_blend]
 }
+
+test "while “None” is tried, the next fallback takes its batches but stays in its own list" {
+  tab = open_full_plan()
+  step_to(tab, "Fallback 1", "up", "None")
+  expect shown_choices(tab)[..3] == ["Foxfire", "None", "Ironbark"]
+  expect coverage_lines(tab)[2] == "Ironbark takes batches 7–12."
+    and plan_totals(tab)[0] == "$3,430.19"
+  tab.press("enter")
+  expect shown_choices(tab)[..3] == ["Foxfire", "Ironbark", "None"]
+  tab.click("Undo")
+  expect shown_choices(tab)[..3] == ["Foxfire", "Tidewater", "Ironbark"]
+  expect plan_totals(tab)[0] == "$5,283.97"
+}

@@ -3,10 +3,14 @@ import test_tabs { BrowserTab, css, open_tab }
 
 pub const the_blend = "Sunfleck 40 + Tidewater 60"
 
-pub fn use_plan(tab: BrowserTab, replacement: Str, pace: Str = "Taper") {
+pub fn choose_on_stretch(tab: BrowserTab, replacement: Str) {
   tab.click("Stretch")
   tab.type("Changing to", replacement)
   tab.type("Batches to stretch over", "5")
+}
+
+pub fn use_plan(tab: BrowserTab, replacement: Str, pace: Str = "Taper") {
+  choose_on_stretch(tab, replacement)
   tab.click("Use this plan: {pace}")
 }
 
