@@ -137,7 +137,7 @@ The reviews' questions are left as they were:
 
 In site/src, rules/ has the brewing and the claims, workings/ writes out the arithmetic, store.stet has what's saved, and views/ draws it. The claims judge doses and stock by rules/matching.stet and rules/stock.stet. Those repeat some of the code's arithmetic on purpose, so don't merge them with it. The same goes for the model in rules/slow_plan.tests.
 
-A Stretch card's batches are in rules/plan.stet. The Plan screen goes from choices.stet, which is saved, through schedule.stet and brew_book.stet to order.stet. A page test can't split a page into sheets of paper, so test/printed_sheets.py has Chromium print them.
+A Stretch card's batches are in rules/stretch_book.stet. The Plan screen goes from choices.stet, which is saved, through schedule.stet and brew_book.stet to order.stet. A page test can't split a page into sheets of paper, so test/printed_sheets.py has Chromium print them.
 
 It uses Stet's look, data_table, dialog, tabs, toasts, tooltips, MultiSelect, undo and icons. These parts were left:
 

@@ -2,7 +2,7 @@
 // the same share a sheet, so a thousand of them are as quick to add up as a dozen.
 import ./batch { Batch }
 import ./hops { Lot, have_own_ids }
-import ./plan { available }
+import ./stretch_book { available }
 import ./stock { can_supply, drawn_by, weighed_out }
 
 // Consecutive batches, which are numbered from 1.

@@ -2,7 +2,7 @@
 import ./brew_book { BrewBook }
 import ./figures
 import ./hops { BagSize, Hundredths, Lot, in_grams }
-import ./plan { available }
+import ./stretch_book { available }
 import ./recipe { house_id }
 import ./stock { can_supply, weighed_out }
 

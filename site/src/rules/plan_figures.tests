@@ -11,7 +11,7 @@ test "a plan that ends where Stretch does has its batches and its figures" (pace
   option = Changeover.of(pale, alone(bold), pace, 4) else panic("its doses are known")
   beer = Recipe { ..pale, batches_needed: 5 }
   sheets = Schedule.of(beer, lineup_of([bold], pace: pace)).book.sheets
-  expect sheets.flat_map(it => List.filled(it.run.count(), it.batch.bill())) == option.plan.batches
+  expect sheets.flat_map(it => List.filled(it.run.count(), it.batch.bill())) == option.book.batches
   expect cost_per_liter(beer, sheets) == option.cost_per_liter(pale)
   expect largest_step(beer, sheets)?.size == option.largest_step(pale)
 }

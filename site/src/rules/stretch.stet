@@ -4,7 +4,7 @@ import ./dosing { Bill, Dose, Part, match_addition }
 import ./figures
 import ./hops { Hundredths, Lot, Thousandths, in_grams }
 import ./matching { are_replacements, can_be_dosed, is_on_target, is_split_by_shares }
-import ./plan { Plan }
+import ./stretch_book { StretchBook }
 import ./recipe { Addition, HouseHop, Recipe }
 import ./stock { can_supply, drawn }
 
@@ -87,9 +87,9 @@ pub fn topped_up(recipe: Recipe, parts: [Part], allowance: Int) -> Bill? {
   Bill { doses: doses.filter(dose => dose.grams > 0) }
 }
 
-// The span's batches, and then one of the replacement alone. If a lot runs out first, the plan
-// stops there and `short_of` names it.
-pub data Changeover { key pace: Pace, allowances: List<Int>, plan: Plan, short_of: Lot? = none }
+// The span's batches, and then one of the replacement alone. If a lot runs out first, the
+// changeover stops there and `short_of` names it.
+pub data Changeover { key pace: Pace, allowances: List<Int>, book: StretchBook, short_of: Lot? = none }
 
 // This is none if a dose is unknown.
 pub fn Changeover.of(recipe: Recipe, parts: [Part], pace: Pace, span: Span) -> Changeover? {
@@ -97,7 +97,7 @@ pub fn Changeover.of(recipe: Recipe, parts: [Part], pace: Pace, span: Span) -> C
 
   // However much of the old hop a batch has, it matches the house beer.
   claim if result is some(option) {
-    every batch in option.plan.batches {
+    every batch in option.book.batches {
       is_topped_up(recipe.hop, recipe.additions, parts, batch.doses)
     }
   }
@@ -105,58 +105,58 @@ pub fn Changeover.of(recipe: Recipe, parts: [Part], pace: Pace, span: Span) -> C
   // It's held to the stock of these very lots, and has every batch unless it names one that ran
   // out.
   claim if result is some(option) {
-    option.plan.lots == [recipe.hop.lot()] + parts.map(part => part.lot)
-      and (option.short_of is none) == (option.plan.batches.size == span + 1)
+    option.book.lots == [recipe.hop.lot()] + parts.map(part => part.lot)
+      and (option.short_of is none) == (option.book.batches.size == span + 1)
   }
 
   // The lot that it names hasn't the stock for the next batch.
   claim if result is some(option) and option.short_of is some(lot) {
-    brewed = option.plan.batches
+    brewed = option.book.batches
     brewed.size < option.allowances.size
-      and option.plan.lots.has(lot)
+      and option.book.lots.has(lot)
       and topped_up(recipe, parts, option.allowances[brewed.size]) is some(next)
       and not can_supply(lot, brewed.sum(batch => drawn(batch, lot)) + drawn(next, lot))
   }
 
   shares = allowances(pace, in_grams(recipe.hop.stock), recipe.total_grams(), span) + [0]
-  var run = Plan([recipe.hop.lot()] + parts.map(part => part.lot))
+  var book = StretchBook([recipe.hop.lot()] + parts.map(part => part.lot))
   for allowance in shares {
-    run.add(try topped_up(recipe, parts, allowance)) catch short {
-      return Changeover { pace, allowances: shares, plan: run, short_of: short.lot }
+    book.add(try topped_up(recipe, parts, allowance)) catch short {
+      return Changeover { pace, allowances: shares, book, short_of: short.lot }
     }
   }
 
-  Changeover { pace, allowances: shares, plan: run }
+  Changeover { pace, allowances: shares, book }
 }
 
 // The beer that a regular last tasted, which before the first batch is the house beer.
 pub fn Changeover.profile_before(self, recipe: Recipe, at: Size) -> Profile? {
   if at == 0 { return aroma.house_profile(recipe) }
-  aroma.profile(recipe, @plan.batches[at - 1])
+  aroma.profile(recipe, @book.batches[at - 1])
 }
 
 // How far a batch's aroma is from the one before it.
 pub fn Changeover.step(self, recipe: Recipe, at: Size) -> Hundredths? {
-  (try aroma.profile(recipe, @plan.batches[at])).difference(try @profile_before(recipe, at))
+  (try aroma.profile(recipe, @book.batches[at])).difference(try @profile_before(recipe, at))
 }
 
-// A plan that stops before it's off the old hop has none, since its largest step may be one that it
+// One that stops before it's off the old hop has none, since its largest step may be one that it
 // never takes.
 pub fn Changeover.largest_step(self, recipe: Recipe) -> Hundredths? {
-  if not @allowances[..@plan.batches.size].has(0) { return none }
+  if not @allowances[..@book.batches.size].has(0) { return none }
   var largest: Hundredths = 0
-  for at in 0..@plan.batches.size { largest = max(largest, try @step(recipe, at)) }
+  for at in 0..@book.batches.size { largest = max(largest, try @step(recipe, at)) }
   largest
 }
 
 pub fn Changeover.cost(self, recipe: Recipe) -> Hundredths? {
   var total: Hundredths = 0
-  for batch in @plan.batches { total += try figures.batch_cost(recipe, batch) }
+  for batch in @book.batches { total += try figures.batch_cost(recipe, batch) }
   total
 }
 
 pub fn Changeover.packaged(self, recipe: Recipe) -> Hundredths {
-  @plan.batches.sum(batch => figures.packaged(recipe, batch))
+  @book.batches.sum(batch => figures.packaged(recipe, batch))
 }
 
 pub fn Changeover.cost_per_liter(self, recipe: Recipe) -> Thousandths? {

@@ -8,7 +8,7 @@ fn toward(lot: Lot, pace: Pace) -> Changeover {
 }
 
 fn grams(option: Changeover, lot: Lot) -> List<Int> {
-  option.plan.batches.map(batch => batch.grams_of(lot))
+  option.book.batches.map(batch => batch.grams_of(lot))
 }
 
 test "two batches' worth of old stock is spent in three ways" {
@@ -32,7 +32,7 @@ test "no pace is the gentlest if the aroma never changes" {
 test "a plan may use a lot's last gram, and stops before it would use more" {
   expect toward(Lot { ..bold, stock: 10.5 }, :taper).short_of is none
   stopped = toward(Lot { ..bold, stock: 10.49 }, :taper)
-  expect stopped.short_of?.name == "Bold" and stopped.plan.batches.size == 4
+  expect stopped.short_of?.name == "Bold" and stopped.book.batches.size == 4
   expect stopped.largest_step(pale) is none
 }
 
@@ -55,7 +55,7 @@ test "every batch is on target, and it's never the old stock that runs out" (
   option = Changeover.of(beer, mixed(bold, mild), pace, span) else panic("its doses are known")
   expect option.short_of?.name != "Old"
   target = estimates.bitterness(beer, house_bill(beer)) else panic("it's known")
-  for batch in option.plan.batches {
+  for batch in option.book.batches {
     expect estimates.bitterness(beer, batch) is some(ibu) and (ibu - target).abs() < 0.1
     expect estimates.dry_hop_oil(batch) is some(oil) and (oil - 80.0).abs() < 0.1
   }

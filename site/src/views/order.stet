@@ -7,7 +7,7 @@ import ../rules/plan_figures
 import ../rules/units
 import ../store
 import ../workings/of_orders
-import ./batches { figure_column }
+import ./stretch_batches { figure_column }
 import ./figure { Figure, show_working }
 
 const subject = "The whole plan"
@@ -17,7 +17,7 @@ pub Line is fields.Fields
 
 live columns: List<Column> = [
   data_table.column("name", "Lot", sortable: false),
-  figure_column("used", "To order"),
+  figure_column("ordered", "To order"),
   figure_column("cost", "Cost"),
   figure_column("left", "Stock left"),
 ]
@@ -45,7 +45,7 @@ view Cell(book: BrewBook, purchase: Purchase, field: Str) {
   currency = store.recipe.currency
 
   match field {
-    "used" => <Figure
+    "ordered" => <Figure
       text={units.grams_as_kilos(purchase.grams)}
       on.click={show_working(subject, of_orders.ordered(book, purchase))}
     />

@@ -4,7 +4,7 @@ select { width: 16rem; min-width: 0; text-overflow: ellipsis }
 input { width: 14rem; min-width: 0 }
 .span { flex: none; width: 6.5rem }
 
-.plans {
+.changeovers {
   display: grid;
   grid-template-columns: repeat(auto-fit, minmax(min(100%, 18rem), 1fr));
   gap: 0.9rem;

@@ -6,16 +6,16 @@ import ../rules/stretch {
 }
 import ../rules/units
 import ../store
-import ./batches { Batches }
+import ./stretch_batches { StretchBatches }
 import ./colors { hue }
-import ./plan_card { PlanCard }
+import ./stretch_card { StretchCard }
 
 // Until the brewer chooses, these follow the best candidate and its gentlest taper.
 var chosen_id: Int? = none
 var chosen_span: Span? = none
 var shown_pace = Pace.taper
 
-// Only a candidate whose doses are known can be planned with.
+// Only a candidate whose doses are known can be changed to.
 live usable = store.places
   .map(place => store.field[place.at])
   .filter(entry => entry.bill is not none)
@@ -39,7 +39,7 @@ pub view Stretch(on.planned) {
       </hgroup>
     </header>
     if @usable.first() is some(best) {
-      <Plans
+      <Changeovers
         candidate={@usable.first_where(it => it.id == @chosen_id) else best}
         on.planned={on.planned()}
       />
@@ -51,13 +51,13 @@ pub view Stretch(on.planned) {
   </div>
 }
 
-view Plans(candidate: Candidate, on.planned) {
+view Changeovers(candidate: Candidate, on.planned) {
   live suggested = gentlest_span(store.recipe, candidate.parts)
   live span: Span = @chosen_span else @suggested
   live options =
     Pace.all.filter_map(pace => Changeover.of(store.recipe, candidate.parts, pace, @span))
   live best_pace = gentlest(store.recipe, @options)
-  live ceiling = plan_card.highest_difference(@options)
+  live ceiling = stretch_card.highest_difference(@options)
 
   fn use_plan(pace: Pace) {
     chosen = Choices { replacement_ids: [candidate.id], pace, span: @span }
@@ -89,9 +89,9 @@ view Plans(candidate: Candidate, on.planned) {
       </button>
     }
   </div>
-  <div class="plans tinted" style.--hue={hue(candidate.id)}>
+  <div class="changeovers tinted" style.--hue={hue(candidate.id)}>
     for option in @options {
-      <PlanCard
+      <StretchCard
         option={option}
         ceiling={@ceiling}
         is_gentlest={@best_pace == option.pace}
@@ -102,6 +102,6 @@ view Plans(candidate: Candidate, on.planned) {
     }
   </div>
   if @options.first_where(it => it.pace == @shown_pace) is some(option) {
-    <Batches option={option} parts={candidate.parts}/>
+    <StretchBatches option={option} parts={candidate.parts}/>
   }
 }

@@ -110,10 +110,10 @@ test "a weight of 0 changes who is ranked, and no dose or figure" {
   expect tab.is_disabled("Undo")
 }
 
-// The span, every plan's totals and every plan's batches.
-fn stretch_plans(tab: BrowserTab) -> List<Text> {
+// The span, every card's totals and every card's batches.
+fn stretch_cards(tab: BrowserTab) -> List<Text> {
   tab.click("Stretch")
-  var shown = tab.texts(css(".choices .span, .plan dt, .plan dd, .shortfall"))
+  var shown = tab.texts(css(".choices .span, .changeover dt, .changeover dd, .shortfall"))
   for pace in ["Old stock first", "Even split", "Taper"] {
     tab.click("Show batches for {pace}")
     shown += tab.texts(css(".batches td"))
@@ -129,11 +129,11 @@ test "no weight changes the stretch plans for a chosen candidate" {
   (name, last_batch) = each(("Bold 20 + Mild 80", "1,750 g"), ("Unpriced", "11,750 g"))
   tab.click("Stretch")
   tab.type("Changing to", name)
-  before = stretch_plans(tab)
+  before = stretch_cards(tab)
   expect before.has(last_batch)
   for (noun, weight, _) in moves {
     tab.type("Weight on {noun}", "{weight}")
-    expect stretch_plans(tab) == before
+    expect stretch_cards(tab) == before
   }
 }
 

@@ -7,7 +7,7 @@ import ../rules/plan_figures
 import ../rules/recipe { Currency, Recipe }
 import ../rules/units
 import ./of_figures
-import ./of_plans { step_method }
+import ./of_stretch { step_method }
 import ./working { Step, Working, term }
 
 fn money<D: Decimal>(amount: D?, currency: Currency) -> Text? { units.money(try amount, currency) }

@@ -4,7 +4,7 @@ import ../rules/figures { Figures }
 import ../rules/stretch { Changeover }
 import ../rules/units
 import ../store
-import ../workings/of_plans
+import ../workings/of_stretch
 import ./figure { Figure, show_working }
 
 // The chart has the aroma's line above, and a bar for each batch below.
@@ -20,13 +20,13 @@ fn difference(batch: Bill) -> F64? { F64(try Figures.of(store.recipe, batch).aro
 pub fn highest_difference(options: [Changeover]) -> F64 {
   var highest = 1.0
   for option in options {
-    for batch in option.plan.batches { highest = max(highest, difference(batch) else continue) }
+    for batch in option.book.batches { highest = max(highest, difference(batch) else continue) }
   }
 
   highest
 }
 
-pub view PlanCard(
+pub view StretchCard(
   option: Changeover,
   ceiling: F64,
   is_gentlest: Bool,
@@ -34,7 +34,7 @@ pub view PlanCard(
   on.show,
   on.use,
 ) {
-  <section class="panel plan" class.shown={is_shown} data-pace={option.pace.name}>
+  <section class="panel changeover" class.shown={is_shown} data-pace={option.pace.name}>
     <header>
       <h3>{option.pace.label}</h3>
       if is_gentlest { <span class="badge success">"Gentlest"</span> }
@@ -49,10 +49,10 @@ pub view PlanCard(
     </header>
     <p class="muted">{option.pace.summary}</p>
     <Chart option={option} ceiling={ceiling}/>
-    if not option.plan.batches.is_empty() { <Totals option={option}/> }
+    if not option.book.batches.is_empty() { <Totals option={option}/> }
     if option.short_of is some(lot) {
       <p class="shortfall">
-        "It stops before batch {option.plan.batches.size + 1}: "
+        "It stops before batch {option.book.batches.size + 1}: "
         if lot.stock is none {
           "the stock of {lot.name} is unknown."
         } else {
@@ -74,24 +74,24 @@ view Totals(option: Changeover) {
     <dd class="headline">
       <Figure
         text={option.largest_step(beer)?.text()}
-        on.click={show_working(subject, of_plans.largest_step(beer, option))}
+        on.click={show_working(subject, of_stretch.largest_step(beer, option))}
       />
     </dd>
     <dt>"Cost per liter"</dt>
     <dd>
       <Figure
         text={option.cost_per_liter(beer).map(it => units.money(it, beer.currency))}
-        on.click={show_working(subject, of_plans.cost_per_liter(beer, option))}
+        on.click={show_working(subject, of_stretch.cost_per_liter(beer, option))}
       />
     </dd>
-    for lot in option.plan.lots {
+    for lot in option.book.lots {
       <dt>
         "{lot.name} used" if lot.stock is some(stock) { ", of {units.kilos(stock)}" }
       </dt>
       <dd>
         <Figure
-          text={units.grams_as_kilos(option.plan.grams_used(lot))}
-          on.click={show_working(subject, of_plans.stock_used(option, lot))}
+          text={units.grams_as_kilos(option.book.grams_used(lot))}
+          on.click={show_working(subject, of_stretch.stock_used(option, lot))}
         />
       </dd>
     }
@@ -110,14 +110,14 @@ view Chart(option: Changeover, ceiling: F64) {
     <text class="caption" x="0" y="12">"Aroma difference from the house beer"</text>
     <line class="axis" x1="0" x2={chart_width} y1={line_floor} y2={line_floor}/>
     <Drift
-      differences={option.plan.batches.map(batch => difference(batch))}
+      differences={option.book.batches.map(batch => difference(batch))}
       ceiling={ceiling}
       slot={slot}
     />
     <text class="caption" x="0" y="113">"Share of the hopping, with old stock in gray"</text>
     <Bar left={0.0} slot={slot} old_share={1.0} label="Now"/>
     for at, allowance in option.allowances key at {
-      share = if at < option.plan.batches.size {
+      share = if at < option.book.batches.size {
         some(F64(allowance) / F64(store.recipe.total_grams()))
       } else {
         none

@@ -6,15 +6,15 @@ import ../rules/scale { Criterion, Scale }
 import ../rules/stretch { Pace, Span }
 import ./of_scores
 
-// Works out a candidate's score and a plan for it, and checks that each weigh-out adds up.
+// Works out a candidate's score and a changeover to it, and checks that each weigh-out adds up.
 fn work_through(beer: Recipe, parts: [Part], pace: Pace, span: Span) {
   entry = Appraisal(beer, Scale.of(beer) else return, Candidate { id: 1, name: "Any", parts })
   expect of_scores.score(beer, entry, Weights {}).answer is not none
   option = Changeover.of(beer, parts, pace, span) else return
   _ = (largest_step(beer, option), cost_per_liter(beer, option))
-  for at, batch in option.plan.batches {
+  for at, batch in option.book.batches {
     for criterion in Criterion.all { _ = of_figures.figure(beer, batch, criterion) }
-    for lot in option.plan.lots {
+    for lot in option.book.lots {
       lines = weigh_out(beer, parts, option, at, lot).steps
       expect lines[1..].sum(line => grams_in(line)) == batch.grams_of(lot)
     }

@@ -1,4 +1,4 @@
-// The arithmetic of a changeover, and of the batches in it.
+// The arithmetic of a changeover on Stretch, and of the batches in it.
 import ../rules/aroma
 import ../rules/dosing { Part }
 import ../rules/figures
@@ -19,7 +19,7 @@ pub fn step(recipe: Recipe, option: Changeover, at: Size) -> Working {
 
 fn step_to(recipe: Recipe, option: Changeover, at: Size) -> Step {
   label = "Gaps in each note at batch {at + 1}"
-  if aroma.profile(recipe, option.plan.batches[at]) is some(own)
+  if aroma.profile(recipe, option.book.batches[at]) is some(own)
       and option.profile_before(recipe, at) is some(before) {
     return of_figures.gaps(label, own, before)
   }
@@ -38,12 +38,12 @@ pub fn largest_step(recipe: Recipe, option: Changeover) -> Working {
     title: "Largest step",
     answer: option.largest_step(recipe)?.text(),
     method: "{step_method}{caveat}",
-    steps: List.filled_by(option.plan.batches.size, at => step_to(recipe, option, at)),
+    steps: List.filled_by(option.book.batches.size, at => step_to(recipe, option, at)),
   }
 }
 
 pub fn cost_per_liter(recipe: Recipe, option: Changeover) -> Working {
-  (batches, currency) = (option.plan.batches, recipe.currency)
+  (batches, currency) = (option.book.batches, recipe.currency)
   costs = batches.map(
     batch => term(figures.batch_cost(recipe, batch).map(it => units.money(it, currency)))
   )
@@ -62,9 +62,9 @@ pub fn cost_per_liter(recipe: Recipe, option: Changeover) -> Working {
 }
 
 pub fn stock_used(option: Changeover, lot: Lot) -> Working {
-  used = option.plan.grams_used(lot)
+  used = option.book.grams_used(lot)
   answer = units.grams_as_kilos(used)
-  draws = option.plan.batches.map(batch => units.grams_as_kilos(batch.grams_of(lot)))
+  draws = option.book.batches.map(batch => units.grams_as_kilos(batch.grams_of(lot)))
   stock = term(lot.stock.map(it => units.kilos(it)))
   left = lot.stock.map(it => units.grams_as_kilos(in_grams(it) - used))
   steps: List<Step> = [
@@ -92,7 +92,7 @@ pub fn weigh_out(recipe: Recipe, parts: [Part], option: Changeover, at: Size, lo
     } else {
       rest = Addition { ..addition, grams: addition.grams - kept }
       position =
-        parts.find_where(part => part.lot.id == lot.id) else panic("it's one of the plan's lots")
+        parts.find_where(part => part.lot.id == lot.id) else panic("it's one of the changeover's lots")
       amount = "({units.grams(addition.grams)} − {units.grams(kept)})"
       steps.push(Step {
         ..of_doses.part_step(recipe, rest, parts, position, amount),
@@ -103,7 +103,7 @@ pub fn weigh_out(recipe: Recipe, parts: [Part], option: Changeover, at: Size, lo
 
   Working {
     title: lot.name,
-    answer: units.grams(option.plan.batches[at].grams_of(lot)),
+    answer: units.grams(option.book.batches[at].grams_of(lot)),
     method: "Every addition keeps the same fraction of {recipe.hop.name}, rounded down. The replacement matches the rest, by alpha acid in the kettle and by oil in the dry hop, rounded up.",
     steps,
   }

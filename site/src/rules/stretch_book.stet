@@ -1,4 +1,5 @@
-// A run of batches, which can't use more of any lot than exists.
+// The batches of one card on Stretch, which can't use more of any lot than exists. Plan's are in
+// brew_book.stet.
 import ./dosing { Bill }
 import ./hops { Lot, have_own_ids, in_grams }
 import ./stock { can_supply, drawn }
@@ -7,7 +8,7 @@ import ./stock { can_supply, drawn }
 pub fn available(lot: Lot) -> Int { in_grams(lot.stock else 0) }
 
 // Other files can't write these fields, so `add` is the only way for a batch to get in.
-pub type Plan { pub readonly lots: List<Lot>, pub readonly batches: List<Bill> }
+pub type StretchBook { pub readonly lots: List<Lot>, pub readonly batches: List<Bill> }
   // Grams are counted by id, so no two of its lots may share one.
   claim have_own_ids(@lots)
   claim every batch in @batches {
@@ -15,13 +16,13 @@ pub type Plan { pub readonly lots: List<Lot>, pub readonly batches: List<Bill> }
   }
   claim every lot in @lots { can_supply(lot, @batches.sum(batch => drawn(batch, lot))) }
 
-pub fn Plan.new(take lots: List<Lot>) -> Plan {
+pub fn StretchBook.new(take lots: List<Lot>) -> StretchBook {
   require have_own_ids(lots)
 
-  Plan { lots, batches: [] }
+  StretchBook { lots, batches: [] }
 }
 
-pub fn Plan.grams_used(self, lot: Lot) -> Int {
+pub fn StretchBook.grams_used(self, lot: Lot) -> Int {
   claim result == @batches.sum(batch => drawn(batch, lot))
 
   @batches.sum(batch => batch.grams_of(lot))
@@ -29,7 +30,7 @@ pub fn Plan.grams_used(self, lot: Lot) -> Int {
 
 pub data RunsOut { lot: Lot }
 
-pub fn Plan.add(edit self, batch: Bill) {
+pub fn StretchBook.add(edit self, batch: Bill) {
   require batch.doses.all(dose => @lots.has(dose.lot))
 
   // A batch is refused only if it doesn't fit.

@@ -9,7 +9,7 @@ import ../rules/stretch { Changeover }
 import ../rules/units
 import ../store
 import ../workings/of_figures
-import ../workings/of_plans
+import ../workings/of_stretch
 import ./figure { Figure, show_working }
 
 data Line { at: Size, name: Text }
@@ -32,9 +32,9 @@ fn list_columns(lots: [Lot]) -> List<Column> {
   all
 }
 
-pub view Batches(option: Changeover, parts: [Part]) {
-  live lines = List.filled_by(option.plan.batches.size, at => Line { at, name: "Batch {at + 1}" })
-  live columns = list_columns(option.plan.lots)
+pub view StretchBatches(option: Changeover, parts: [Part]) {
+  live lines = List.filled_by(option.book.batches.size, at => Line { at, name: "Batch {at + 1}" })
+  live columns = list_columns(option.book.lots)
   live table = data_table.table(@lines, line => line.name, @columns, is_paged: false)
 
   <section class="panel stack">
@@ -60,7 +60,7 @@ pub view Batches(option: Changeover, parts: [Part]) {
 }
 
 view Cell(option: Changeover, parts: [Part], at: Size, field: Str) {
-  batch = option.plan.batches.get(at) else return
+  batch = option.book.batches.get(at) else return
   beer = store.recipe
   subject = "{option.pace.label}, batch {at + 1}"
 
@@ -69,15 +69,15 @@ view Cell(option: Changeover, parts: [Part], at: Size, field: Str) {
       text={units.figure(Figures.of(beer, batch), criterion, beer.currency)}
       on.click={show_working(subject, of_figures.figure(beer, batch, criterion))}
     />
-  } else if option.plan.lots.first_where(it => field_for(it) == field) is some(lot) {
+  } else if option.book.lots.first_where(it => field_for(it) == field) is some(lot) {
     <Figure
       text={units.grams(batch.grams_of(lot))}
-      on.click={show_working(subject, of_plans.weigh_out(beer, parts, option, at, lot))}
+      on.click={show_working(subject, of_stretch.weigh_out(beer, parts, option, at, lot))}
     />
   } else {
     <Figure
       text={option.step(beer, at)?.text()}
-      on.click={show_working(subject, of_plans.step(beer, option, at))}
+      on.click={show_working(subject, of_stretch.step(beer, option, at))}
     />
   }
 }

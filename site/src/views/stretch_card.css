@@ -1,4 +1,4 @@
-.plan { display: flex; flex-direction: column }
+.changeover { display: flex; flex-direction: column }
 .shown { border-color: var(--tint); box-shadow: 0 0 0 1px var(--tint) }
 header { display: flex; align-items: center; gap: 0.5rem }
 header button { margin-left: auto }
