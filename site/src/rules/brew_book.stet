@@ -2,7 +2,6 @@
 // the same share a sheet, so a thousand of them are as quick to add up as a dozen.
 import ./batch { Batch }
 import ./hops { Lot, have_own_ids }
-import ./stretch_book { available }
 import ./stock { can_supply, drawn_by, weighed_out }
 
 // Consecutive batches, which are numbered from 1.
@@ -44,7 +43,7 @@ pub fn BrewBook.grams_used(self, lot: Lot) -> Int {
 }
 
 // A stock that's unknown has none to give.
-pub fn BrewBook.grams_left(self, lot: Lot) -> Int { available(lot) - @grams_used(lot) }
+pub fn BrewBook.grams_left(self, lot: Lot) -> Int { lot.grams_available() - @grams_used(lot) }
 
 pub spec fn BrewBook.is_short(self, lot: Lot, batch: Batch) -> Bool {
   not can_supply(lot, weighed_out(@sheets, lot) + drawn_by(batch, lot))

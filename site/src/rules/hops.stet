@@ -70,3 +70,6 @@ pub fn have_own_ids(lots: [Lot]) -> Bool {
 }
 
 pub fn in_grams(stock: Stock) -> Int { stock.units * 10 }
+
+// A stock that's unknown can't be drawn on.
+pub fn Lot.grams_available(self) -> Int { in_grams(@stock else 0) }

@@ -2,7 +2,6 @@
 import ./brew_book { BrewBook }
 import ./figures
 import ./hops { BagSize, Hundredths, Lot, in_grams }
-import ./stretch_book { available }
 import ./recipe { house_id }
 import ./stock { can_supply, weighed_out }
 
@@ -19,10 +18,15 @@ fn Purchase.of(lot: Lot, grams_used: Int) -> Purchase {
   var grams = grams_used
   if lot.bag_size is some(size) {
     // The batches fit the stock, but their last bag may not. Then it's just the rest of the stock.
-    grams = min(bags_to_hold(grams_used, size) * in_grams(size), available(lot))
+    grams = min(bags_to_hold(grams_used, size) * in_grams(size), lot.grams_available())
   }
 
-  Purchase { lot, grams, grams_spare: grams - grams_used, grams_left: available(lot) - grams }
+  Purchase {
+    lot,
+    grams,
+    grams_spare: grams - grams_used,
+    grams_left: lot.grams_available() - grams,
+  }
 }
 
 pub fn Purchase.grams_used(self) -> Int { @grams - @grams_spare }

@@ -89,7 +89,12 @@ pub fn topped_up(recipe: Recipe, parts: [Part], allowance: Int) -> Bill? {
 
 // The span's batches, and then one of the replacement alone. If a lot runs out first, the
 // changeover stops there and `short_of` names it.
-pub data Changeover { key pace: Pace, allowances: List<Int>, book: StretchBook, short_of: Lot? = none }
+pub data Changeover {
+  key pace: Pace,
+  allowances: List<Int>,
+  book: StretchBook,
+  short_of: Lot? = none,
+}
 
 // This is none if a dose is unknown.
 pub fn Changeover.of(recipe: Recipe, parts: [Part], pace: Pace, span: Span) -> Changeover? {

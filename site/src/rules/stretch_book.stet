@@ -1,11 +1,8 @@
 // The batches of one card on Stretch, which can't use more of any lot than exists. Plan's are in
 // brew_book.stet.
 import ./dosing { Bill }
-import ./hops { Lot, have_own_ids, in_grams }
+import ./hops { Lot, have_own_ids }
 import ./stock { can_supply, drawn }
-
-// A stock that's unknown can't be drawn on.
-pub fn available(lot: Lot) -> Int { in_grams(lot.stock else 0) }
 
 // Other files can't write these fields, so `add` is the only way for a batch to get in.
 pub type StretchBook { pub readonly lots: List<Lot>, pub readonly batches: List<Bill> }
@@ -47,7 +44,7 @@ pub fn StretchBook.add(edit self, batch: Bill) {
   claim @batches == if succeeds { old @batches + [batch] } else { old @batches }
 
   for lot in @lots {
-    if @grams_used(lot) + batch.grams_of(lot) > available(lot) { fail RunsOut { lot } }
+    if @grams_used(lot) + batch.grams_of(lot) > lot.grams_available() { fail RunsOut { lot } }
   }
 
   @batches.push(batch)

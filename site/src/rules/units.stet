@@ -21,6 +21,12 @@ pub fn money<D: Decimal>(amount: D, currency: Currency) -> Text {
   "{currency.sign}{amount.text().with_commas()}"
 }
 
+pub fn money_if_known<D: Decimal>(amount: D?, currency: Currency) -> Text? {
+  money(try amount, currency)
+}
+
+pub fn stock(lot: Lot) -> Text? { kilos(try lot.stock) }
+
 pub fn figure(found: Figures, criterion: Criterion, currency: Currency) -> Text? {
   match criterion {
     :aroma => (try found.aroma_difference).text()
@@ -52,7 +58,7 @@ pub fn fact(lot: Lot, wanted: Fact, currency: Currency) -> Text? {
   match wanted {
     :alpha => percent(try lot.alpha)
     :oil => plain(try lot.oil)
-    :stock => kilos(try lot.stock)
+    :stock => stock(lot)
     :price => money(try lot.price, currency)
   }
 }

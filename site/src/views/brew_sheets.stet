@@ -1,13 +1,10 @@
 // What the brewhouse weighs out. These are read at the scale, so there's nothing to open.
-import fields
 import extra/data_table
 import ../rules/brew_book { Sheet }
 import ../rules/dosing { Bill }
 import ../rules/units
 import ../store
-
-data Line { at: Size, name: Text }
-pub Line is fields.Fields
+import ./tables { Line }
 
 live additions = store.recipe.additions
 live lines = List.filled_by(@additions.size, at => Line { at, name: @additions[at].label() })

@@ -1,5 +1,4 @@
 // What to order for a plan, and the whole plan's figures.
-import fields
 import extra/data_table { Column }
 import ../rules/brew_book { BrewBook }
 import ../rules/order { Order, Purchase }
@@ -7,13 +6,10 @@ import ../rules/plan_figures
 import ../rules/units
 import ../store
 import ../workings/of_orders
-import ./stretch_batches { figure_column }
 import ./figure { Figure, show_working }
+import ./tables { Line, figure_column }
 
 const subject = "The whole plan"
-
-data Line { at: Size, name: Text }
-pub Line is fields.Fields
 
 live columns: List<Column> = [
   data_table.column("name", "Lot", sortable: false),
@@ -50,7 +46,7 @@ view Cell(book: BrewBook, purchase: Purchase, field: Str) {
       on.click={show_working(subject, of_orders.ordered(book, purchase))}
     />
     "cost" => <Figure
-      text={purchase.cost().map(it => units.money(it, currency))}
+      text={units.money_if_known(purchase.cost(), currency)}
       on.click={show_working(subject, of_orders.cost(purchase, currency))}
     />
     "left" => <Figure
@@ -99,7 +95,7 @@ view Totals(book: BrewBook, bought: Order) {
   <dl>
     <Total label="Total cost">
       <Figure
-        text={bought.total().map(it => units.money(it, beer.currency))}
+        text={units.money_if_known(bought.total(), beer.currency)}
         on.click={show_working(subject, of_orders.total(bought, beer.currency))}
       />
     </Total>
@@ -118,8 +114,7 @@ view Totals(book: BrewBook, bought: Order) {
     if not book.sheets.is_empty() {
       <Total label="Cost per liter">
         <Figure
-          text={plan_figures.cost_per_liter(beer, book.sheets)
-            .map(it => units.money(it, beer.currency))}
+          text={units.money_if_known(plan_figures.cost_per_liter(beer, book.sheets), beer.currency)}
           on.click={show_working(subject, of_orders.cost_per_liter(beer, book.sheets))}
         />
       </Total>

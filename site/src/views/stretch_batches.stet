@@ -1,5 +1,4 @@
 // A changeover, batch by batch.
-import fields
 import extra/data_table { Column }
 import ../rules/dosing { Part }
 import ../rules/figures { Figures }
@@ -11,13 +10,7 @@ import ../store
 import ../workings/of_figures
 import ../workings/of_stretch
 import ./figure { Figure, show_working }
-
-data Line { at: Size, name: Text }
-pub Line is fields.Fields
-
-pub fn figure_column(field: Str, label: Str) -> Column {
-  data_table.column(field, label, width: 130, numeric: true, has_data: false)
-}
+import ./tables { Line, figure_column }
 
 fn field_for(lot: Lot) -> Text { "lot-{lot.id}" }
 

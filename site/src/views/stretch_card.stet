@@ -80,13 +80,13 @@ view Totals(option: Changeover) {
     <dt>"Cost per liter"</dt>
     <dd>
       <Figure
-        text={option.cost_per_liter(beer).map(it => units.money(it, beer.currency))}
+        text={units.money_if_known(option.cost_per_liter(beer), beer.currency)}
         on.click={show_working(subject, of_stretch.cost_per_liter(beer, option))}
       />
     </dd>
     for lot in option.book.lots {
       <dt>
-        "{lot.name} used" if lot.stock is some(stock) { ", of {units.kilos(stock)}" }
+        "{lot.name} used" if units.stock(lot) is some(stock) { ", of {stock}" }
       </dt>
       <dd>
         <Figure

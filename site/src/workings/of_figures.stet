@@ -109,12 +109,12 @@ fn cost_steps(recipe: Recipe, bill: Bill) -> List<Step> {
   currency = recipe.currency
   hops = bill.lots().map(lot => Step {
     label: lot.name,
-    sum: "{units.grams_as_kilos(bill.grams_of(lot))} × {term(lot.price.map(it => units.money(it, currency)))}",
-    result: figures.lot_cost(bill, lot).map(it => units.money(it, currency)),
+    sum: "{units.grams_as_kilos(bill.grams_of(lot))} × {term(units.money_if_known(lot.price, currency))}",
+    result: units.money_if_known(figures.lot_cost(bill, lot), currency),
   })
 
   outlay = "{hops.map(step => term(step.result)).join(" + ")} + {units.money(recipe.other_costs, currency)}"
-  total = figures.batch_cost(recipe, bill).map(it => units.money(it, currency))
+  total = units.money_if_known(figures.batch_cost(recipe, bill), currency)
   lost = units.liters(figures.beer_lost(recipe, bill))
   packaged = units.liters(figures.packaged(recipe, bill))
   per_liter = units.figure(Figures.of(recipe, bill), :cost, currency)
@@ -126,7 +126,7 @@ fn cost_steps(recipe: Recipe, bill: Bill) -> List<Step> {
 }
 
 fn supply_step(bill: Bill, lot: Lot) -> Step {
-  stock = term(lot.stock.map(it => units.kilos(it)))
+  stock = term(units.stock(lot))
   Step {
     label: lot.name,
     sum: "{stock} ÷ {units.grams_as_kilos(bill.grams_of(lot))} a batch, rounded down",

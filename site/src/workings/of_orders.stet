@@ -10,8 +10,6 @@ import ./of_figures
 import ./of_stretch { step_method }
 import ./working { Step, Working, term }
 
-fn money<D: Decimal>(amount: D?, currency: Currency) -> Text? { units.money(try amount, currency) }
-
 fn added_up(label: Str, steps: [Step], result: Text?) -> Step {
   sum = if steps.is_empty() { "nothing" } else { steps.map(step => term(step.result)).join(" + ") }
   Step { label, sum, result }
@@ -55,7 +53,7 @@ pub fn ordered(book: BrewBook, purchase: Purchase) -> Working {
   if packed.part_grams > 0 {
     steps.push(Step {
       label: "That’s more than the stock, so the order takes all there is",
-      sum: "the lesser of {rounded} and {stock_of(purchase.lot)}",
+      sum: "the lesser of {rounded} and {term(units.stock(purchase.lot))}",
       result: answer,
     })
   }
@@ -89,11 +87,9 @@ pub fn spare(purchase: Purchase) -> Working {
   }
 }
 
-fn stock_of(lot: Lot) -> Text { term(lot.stock.map(it => units.kilos(it))) }
-
 fn stock_less(lot: Lot, how_taken: Str, grams: Int, grams_left: Int) -> Working {
   answer = units.grams_as_kilos(grams_left)
-  sum = "{stock_of(lot)} − {units.grams_as_kilos(grams)}"
+  sum = "{term(units.stock(lot))} − {units.grams_as_kilos(grams)}"
   Working {
     title: "{lot.name} left",
     answer,
@@ -113,8 +109,8 @@ pub fn left_on_offer(purchase: Purchase) -> Working {
 fn cost_step(purchase: Purchase, currency: Currency) -> Step {
   Step {
     label: purchase.lot.name,
-    sum: "{units.grams_as_kilos(purchase.grams)} × {term(money(purchase.lot.price, currency))}",
-    result: money(purchase.cost(), currency),
+    sum: "{units.grams_as_kilos(purchase.grams)} × {term(units.money_if_known(purchase.lot.price, currency))}",
+    result: units.money_if_known(purchase.cost(), currency),
   }
 }
 
@@ -126,7 +122,7 @@ pub fn cost(purchase: Purchase, currency: Currency) -> Working {
 
 pub fn total(bought: Order, currency: Currency) -> Working {
   costs = bought.purchases.map(purchase => cost_step(purchase, currency))
-  answer = money(bought.total(), currency)
+  answer = units.money_if_known(bought.total(), currency)
   method = "This adds up the order’s lines. You already own the old hop, so it isn’t one of them."
   Working { title: "Total cost", answer, method, steps: costs + [added_up("Total", costs, answer)] }
 }
@@ -134,11 +130,11 @@ pub fn total(bought: Order, currency: Currency) -> Working {
 // One of a sheet's batches, first for its cost and then for the beer that it packages.
 fn batch_steps(recipe: Recipe, sheet: Sheet) -> (Step, Step) {
   (bill, currency, run) = (sheet.batch.bill(), recipe.currency, units.batches(sheet.run))
-  hops = bill.lots().map(lot => term(money(figures.lot_cost(bill, lot), currency)))
+  hops = bill.lots().map(lot => term(units.money_if_known(figures.lot_cost(bill, lot), currency)))
   outlay = Step {
     label: "{run}: each lot and the other costs, for one batch",
     sum: (hops + [units.money(recipe.other_costs, currency)]).join(" + "),
-    result: money(figures.batch_cost(recipe, bill), currency),
+    result: units.money_if_known(figures.batch_cost(recipe, bill), currency),
   }
 
   volume = Step {
@@ -159,9 +155,9 @@ pub fn cost_per_liter(recipe: Recipe, sheets: [Sheet]) -> Working {
     steps += [outlay, volume]
   }
 
-  spent = money(plan_figures.cost(recipe, sheets), recipe.currency)
+  spent = units.money_if_known(plan_figures.cost(recipe, sheets), recipe.currency)
   packaged = units.liters(plan_figures.packaged(recipe, sheets))
-  answer = money(plan_figures.cost_per_liter(recipe, sheets), recipe.currency)
+  answer = units.money_if_known(plan_figures.cost_per_liter(recipe, sheets), recipe.currency)
   steps += [
     Step { label: "The batches cost", sum: costs.join(" + "), result: spent },
     Step { label: "They package", sum: volumes.join(" + "), result: packaged },

@@ -44,13 +44,12 @@ pub fn largest_step(recipe: Recipe, option: Changeover) -> Working {
 
 pub fn cost_per_liter(recipe: Recipe, option: Changeover) -> Working {
   (batches, currency) = (option.book.batches, recipe.currency)
-  costs = batches.map(
-    batch => term(figures.batch_cost(recipe, batch).map(it => units.money(it, currency)))
-  )
+  costs =
+    batches.map(batch => term(units.money_if_known(figures.batch_cost(recipe, batch), currency)))
   volumes = batches.map(batch => units.liters(figures.packaged(recipe, batch)))
-  cost = option.cost(recipe).map(it => units.money(it, currency))
+  cost = units.money_if_known(option.cost(recipe), currency)
   volume = units.liters(option.packaged(recipe))
-  answer = option.cost_per_liter(recipe).map(it => units.money(it, currency))
+  answer = units.money_if_known(option.cost_per_liter(recipe), currency)
   steps: List<Step> = [
     Step { label: "The batches cost", sum: costs.join(" + "), result: cost },
     Step { label: "They package", sum: volumes.join(" + "), result: volume },
@@ -65,7 +64,7 @@ pub fn stock_used(option: Changeover, lot: Lot) -> Working {
   used = option.book.grams_used(lot)
   answer = units.grams_as_kilos(used)
   draws = option.book.batches.map(batch => units.grams_as_kilos(batch.grams_of(lot)))
-  stock = term(lot.stock.map(it => units.kilos(it)))
+  stock = term(units.stock(lot))
   left = lot.stock.map(it => units.grams_as_kilos(in_grams(it) - used))
   steps: List<Step> = [
     Step { label: "Batch by batch", sum: draws.join(" + "), result: answer },
@@ -91,8 +90,8 @@ pub fn weigh_out(recipe: Recipe, parts: [Part], option: Changeover, at: Size, lo
       steps.push(Step { label: addition.label(), sum, result: units.grams(kept) })
     } else {
       rest = Addition { ..addition, grams: addition.grams - kept }
-      position =
-        parts.find_where(part => part.lot.id == lot.id) else panic("it's one of the changeover's lots")
+      position = parts.find_where(part => part.lot.id == lot.id)
+        else panic("it's one of the changeover's lots")
       amount = "({units.grams(addition.grams)} − {units.grams(kept)})"
       steps.push(Step {
         ..of_doses.part_step(recipe, rest, parts, position, amount),
