@@ -2,12 +2,8 @@
 // the same share a sheet, so a thousand of them are as quick to add up as a dozen.
 import ./batch { Batch }
 import ./hops { Lot, have_own_ids }
+import ./series { Brew, Run, Series }
 import ./stock { can_supply, drawn_by, weighed_out }
-
-// Consecutive batches, which are numbered from 1.
-pub data Run { first: Int, last: Int } where 1 <= first <= last
-
-pub fn Run.count(self) -> Int { @last - @first + 1 }
 
 pub data Sheet { run: Run, batch: Batch }
 
@@ -35,6 +31,10 @@ pub fn BrewBook.new(take lots: List<Lot>) -> BrewBook {
 }
 
 pub fn BrewBook.batch_count(self) -> Int { @sheets.last()?.run.last else 0 }
+
+pub fn BrewBook.series(self) -> Series {
+  Series { brews: @sheets.map(sheet => Brew { run: sheet.run, bill: sheet.batch.bill() }) }
+}
 
 pub fn BrewBook.grams_used(self, lot: Lot) -> Int {
   claim result == weighed_out(@sheets, lot)

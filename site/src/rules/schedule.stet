@@ -1,10 +1,11 @@
 // The batches of the whole shortage, and which replacement makes up each of them.
 import ./appraisal { Candidate }
 import ./batch { Batch, is_long_boil, paced }
-import ./brew_book { BrewBook, Run }
+import ./brew_book { BrewBook }
 import ./dosing { Part }
 import ./hops { Fact, Lot, have_own_ids, in_grams }
 import ./recipe { Recipe }
+import ./series { Run }
 import ./stretch { Pace, Span, allowances }
 
 // A plan's choices, with the lots and blends that they name.

@@ -8,7 +8,7 @@ import ./estimates
 import ./fixtures { pale }
 import ./hops { Alpha, BagSize, Hundredths, Lot, Oil, Thousandths }
 import ./order { Order }
-import ./plan_figures { AromaStep }
+import ./series { AromaStep }
 import ./ranking { Weights }
 import ./recipe { Addition, HouseHop, Recipe, Stage }
 import ./schedule { Schedule }
@@ -179,8 +179,8 @@ test "a plan agrees with the plain model, and every batch is on target" (
 
   batches = sheets.flat_map(sheet => List.filled(sheet.run.count(), sheet.batch.bill()))
   expect batches.map(weighings) == slow.batches.map(weighings)
-  expect plan_figures.cost_per_liter(beer, sheets) == slow_cost(beer, slow.batches)
-  expect plan_figures.largest_step(beer, sheets) == slow_step(beer, slow.batches)
+  expect planned.book.series().cost_per_liter(beer) == slow_cost(beer, slow.batches)
+  expect planned.book.series().largest_step(beer) == slow_step(beer, slow.batches)
 
   short: List<Lot> = if planned.stop is some(:short_of(named)) { named } else { [] }
   expect short.map(lot => lot.id).sorted() == slow.short_ids and not slow.short_ids.has(0)

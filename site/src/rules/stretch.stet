@@ -1,12 +1,10 @@
 // Ways to spend the last of the old hop, on the way to a replacement.
-import ./aroma { Profile }
 import ./dosing { Bill, Dose, Part, match_addition }
-import ./figures
-import ./hops { Hundredths, Lot, Thousandths, in_grams }
+import ./hops { Hundredths, Lot, in_grams }
 import ./matching { are_replacements, can_be_dosed, is_on_target, is_split_by_shares }
-import ./stretch_book { StretchBook }
 import ./recipe { Addition, HouseHop, Recipe }
 import ./stock { can_supply, drawn }
+import ./stretch_book { StretchBook }
 
 pub const shortest_span = 2
 pub const longest_span = 12
@@ -134,38 +132,11 @@ pub fn Changeover.of(recipe: Recipe, parts: [Part], pace: Pace, span: Span) -> C
   Changeover { pace, allowances: shares, book }
 }
 
-// The beer that a regular last tasted, which before the first batch is the house beer.
-pub fn Changeover.profile_before(self, recipe: Recipe, at: Size) -> Profile? {
-  if at == 0 { return aroma.house_profile(recipe) }
-  aroma.profile(recipe, @book.batches[at - 1])
-}
-
-// How far a batch's aroma is from the one before it.
-pub fn Changeover.step(self, recipe: Recipe, at: Size) -> Hundredths? {
-  (try aroma.profile(recipe, @book.batches[at])).difference(try @profile_before(recipe, at))
-}
-
-// One that stops before it's off the old hop has none, since its largest step may be one that it
-// never takes.
+// The cards are compared by this, so one that stops before it's off the old hop has none: its
+// largest step may be one that it never takes. Plan gives the largest step that's taken.
 pub fn Changeover.largest_step(self, recipe: Recipe) -> Hundredths? {
-  if not @allowances[..@book.batches.size].has(0) { return none }
-  var largest: Hundredths = 0
-  for at in 0..@book.batches.size { largest = max(largest, try @step(recipe, at)) }
-  largest
-}
-
-pub fn Changeover.cost(self, recipe: Recipe) -> Hundredths? {
-  var total: Hundredths = 0
-  for batch in @book.batches { total += try figures.batch_cost(recipe, batch) }
-  total
-}
-
-pub fn Changeover.packaged(self, recipe: Recipe) -> Hundredths {
-  @book.batches.sum(batch => figures.packaged(recipe, batch))
-}
-
-pub fn Changeover.cost_per_liter(self, recipe: Recipe) -> Thousandths? {
-  Thousandths.from_ratio((try @cost(recipe)).units, @packaged(recipe).units, :half_up)
+  is_off_the_old_hop = @allowances[..@book.batches.size].has(0)
+  if is_off_the_old_hop { @book.series().largest_step(recipe)?.size } else { none }
 }
 
 // The pace whose largest step is smaller than any other's, provided that its stock holds out.

@@ -2,6 +2,7 @@
 // brew_book.stet.
 import ./dosing { Bill }
 import ./hops { Lot, have_own_ids }
+import ./series { Brew, Run, Series }
 import ./stock { can_supply, drawn }
 
 // Other files can't write these fields, so `add` is the only way for a batch to get in.
@@ -17,6 +18,16 @@ pub fn StretchBook.new(take lots: List<Lot>) -> StretchBook {
   require have_own_ids(lots)
 
   StretchBook { lots, batches: [] }
+}
+
+// Stretch shows every batch, so each is a brew by itself, even if it repeats the one before.
+pub fn StretchBook.series(self) -> Series {
+  brews = List.filled_by(@batches.size, at => Brew {
+    run: Run { first: at + 1, last: at + 1 },
+    bill: @batches[at],
+  })
+
+  Series { brews }
 }
 
 pub fn StretchBook.grams_used(self, lot: Lot) -> Int {

@@ -1,11 +1,11 @@
 // How each kind of amount is written.
-import ./brew_book { Run }
 import ./dosing { Dose }
 import ./figures { Figures }
 import ./hops { Fact, Hundredths, Lot, Thousandths }
 import ./order { Bags }
 import ./recipe { Currency }
 import ./scale { Criterion }
+import ./series { Run }
 
 pub const unknown = "unknown"
 

@@ -2,10 +2,10 @@
 import extra/data_table { Column }
 import ../rules/brew_book { BrewBook }
 import ../rules/order { Order, Purchase }
-import ../rules/plan_figures
 import ../rules/units
 import ../store
 import ../workings/of_orders
+import ../workings/of_plan
 import ./figure { Figure, show_working }
 import ./tables { Line, figure_column }
 
@@ -90,7 +90,7 @@ view Total(label: Str, children: view()) {
 }
 
 view Totals(book: BrewBook, bought: Order) {
-  (beer, old_hop) = (store.recipe, store.recipe.hop.lot())
+  (beer, old_hop, brewed) = (store.recipe, store.recipe.hop.lot(), book.series())
 
   <dl>
     <Total label="Total cost">
@@ -114,15 +114,15 @@ view Totals(book: BrewBook, bought: Order) {
     if not book.sheets.is_empty() {
       <Total label="Cost per liter">
         <Figure
-          text={units.money_if_known(plan_figures.cost_per_liter(beer, book.sheets), beer.currency)}
-          on.click={show_working(subject, of_orders.cost_per_liter(beer, book.sheets))}
+          text={units.money_if_known(brewed.cost_per_liter(beer), beer.currency)}
+          on.click={show_working(subject, of_plan.cost_per_liter(beer, brewed))}
         />
       </Total>
       <Total label="Largest step in aroma">
-        largest = plan_figures.largest_step(beer, book.sheets)
+        largest = brewed.largest_step(beer)
         <Figure
           text={largest?.size.text()}
-          on.click={show_working(subject, of_orders.largest_step(beer, book.sheets))}
+          on.click={show_working(subject, of_plan.largest_step(beer, brewed))}
         />
         if largest is some(step) { <small>" at batch {step.batch_number.with_commas()}"</small> }
       </Total>

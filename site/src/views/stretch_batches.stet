@@ -4,6 +4,7 @@ import ../rules/dosing { Part }
 import ../rules/figures { Figures }
 import ../rules/hops { Lot }
 import ../rules/scale { Criterion }
+import ../rules/series { Series }
 import ../rules/stretch { Changeover }
 import ../rules/units
 import ../store
@@ -27,6 +28,7 @@ fn list_columns(lots: [Lot]) -> List<Column> {
 
 pub view StretchBatches(option: Changeover, parts: [Part]) {
   live lines = List.filled_by(option.book.batches.size, at => Line { at, name: "Batch {at + 1}" })
+  live brewed = option.book.series()
   live columns = list_columns(option.book.lots)
   live table = data_table.table(@lines, line => line.name, @columns, is_paged: false)
 
@@ -45,14 +47,14 @@ pub view StretchBatches(option: Changeover, parts: [Part]) {
         if field == "name" {
           {line.name}
         } else {
-          <Cell option={option} parts={parts} at={line.at} field={field}/>
+          <Cell option={option} brewed={@brewed} parts={parts} at={line.at} field={field}/>
         }
       }
     </data_table.Table>
   </section>
 }
 
-view Cell(option: Changeover, parts: [Part], at: Size, field: Str) {
+view Cell(option: Changeover, brewed: Series, parts: [Part], at: Size, field: Str) {
   batch = option.book.batches.get(at) else return
   beer = store.recipe
   subject = "{option.pace.label}, batch {at + 1}"
@@ -69,8 +71,8 @@ view Cell(option: Changeover, parts: [Part], at: Size, field: Str) {
     />
   } else {
     <Figure
-      text={option.step(beer, at)?.text()}
-      on.click={show_working(subject, of_stretch.step(beer, option, at))}
+      text={brewed.step(beer, at)?.text()}
+      on.click={show_working(subject, of_stretch.step(beer, brewed, at))}
     />
   }
 }

@@ -80,7 +80,7 @@ view Totals(option: Changeover) {
     <dt>"Cost per liter"</dt>
     <dd>
       <Figure
-        text={units.money_if_known(option.cost_per_liter(beer), beer.currency)}
+        text={units.money_if_known(option.book.series().cost_per_liter(beer), beer.currency)}
         on.click={show_working(subject, of_stretch.cost_per_liter(beer, option))}
       />
     </dd>

@@ -1,13 +1,9 @@
-// The arithmetic of an order, and of the whole plan's figures. It goes a brew sheet at a time.
-import ../rules/brew_book { BrewBook, Sheet }
-import ../rules/figures
+// The arithmetic of Plan's order, and of the stock that it leaves. It goes a brew sheet at a time.
+import ../rules/brew_book { BrewBook }
 import ../rules/hops { Lot, in_grams }
 import ../rules/order { Bags, Order, Purchase, bags_to_hold }
-import ../rules/plan_figures
-import ../rules/recipe { Currency, Recipe }
+import ../rules/recipe { Currency }
 import ../rules/units
-import ./of_figures
-import ./of_stretch { step_method }
 import ./working { Step, Working, term }
 
 fn added_up(label: Str, steps: [Step], result: Text?) -> Step {
@@ -125,68 +121,4 @@ pub fn total(bought: Order, currency: Currency) -> Working {
   answer = units.money_if_known(bought.total(), currency)
   method = "This adds up the order’s lines. You already own the old hop, so it isn’t one of them."
   Working { title: "Total cost", answer, method, steps: costs + [added_up("Total", costs, answer)] }
-}
-
-// One of a sheet's batches, first for its cost and then for the beer that it packages.
-fn batch_steps(recipe: Recipe, sheet: Sheet) -> (Step, Step) {
-  (bill, currency, run) = (sheet.batch.bill(), recipe.currency, units.batches(sheet.run))
-  hops = bill.lots().map(lot => term(units.money_if_known(figures.lot_cost(bill, lot), currency)))
-  outlay = Step {
-    label: "{run}: each lot and the other costs, for one batch",
-    sum: (hops + [units.money(recipe.other_costs, currency)]).join(" + "),
-    result: units.money_if_known(figures.batch_cost(recipe, bill), currency),
-  }
-
-  volume = Step {
-    label: "{run}: the liters less the beer lost, for one batch",
-    sum: "{recipe.liters.with_commas()} L − {units.liters(figures.beer_lost(recipe, bill))}",
-    result: units.liters(figures.packaged(recipe, bill)),
-  }
-
-  (outlay, volume)
-}
-
-pub fn cost_per_liter(recipe: Recipe, sheets: [Sheet]) -> Working {
-  var steps = List<Step>(), costs = List<Text>(), volumes = List<Text>()
-  for sheet in sheets {
-    (outlay, volume) = batch_steps(recipe, sheet)
-    costs.push("{sheet.run.count().with_commas()} × {term(outlay.result)}")
-    volumes.push("{sheet.run.count().with_commas()} × {term(volume.result)}")
-    steps += [outlay, volume]
-  }
-
-  spent = units.money_if_known(plan_figures.cost(recipe, sheets), recipe.currency)
-  packaged = units.liters(plan_figures.packaged(recipe, sheets))
-  answer = units.money_if_known(plan_figures.cost_per_liter(recipe, sheets), recipe.currency)
-  steps += [
-    Step { label: "The batches cost", sum: costs.join(" + "), result: spent },
-    Step { label: "They package", sum: volumes.join(" + "), result: packaged },
-    Step { label: "Per liter", sum: "{term(spent)} ÷ {packaged}", result: answer },
-  ]
-
-  method =
-    "This is for all the batches that are covered, with the old stock at the price that you paid."
-  Working { title: "Cost per liter", answer, method, steps }
-}
-
-fn step_to(recipe: Recipe, sheets: [Sheet], at: Size) -> Step {
-  label = "Gaps in each note at batch {sheets[at].run.first.with_commas()}"
-  if plan_figures.profiles(recipe, sheets, at) is some((own, before)) {
-    return of_figures.gaps(label, own, before)
-  }
-
-  if recipe.total_grams() == 0 {
-    return Step { label, sum: "there are no hops", result: none }
-  }
-
-  Step { label, sum: "a rating or an oil figure is missing", result: none }
-}
-
-pub fn largest_step(recipe: Recipe, sheets: [Sheet]) -> Working {
-  Working {
-    title: "Largest step",
-    answer: plan_figures.largest_step(recipe, sheets)?.size.text(),
-    method: "{step_method} There’s no step between batches that share a sheet.",
-    steps: List.filled_by(sheets.size, at => step_to(recipe, sheets, at)),
-  }
 }

@@ -1,12 +1,13 @@
 import ../rules/fixtures { bold, lineup_of, mild, pale }
-import ../rules/recipe { Addition, HouseHop }
+import ../rules/recipe { Addition, HouseHop, Recipe }
 import ../rules/schedule { Lineup, Schedule }
 import ../rules/stretch { Pace }
+import ./of_plan
 
 // Opens every figure of a plan, checks that each lot's steps add up, and gives the total.
 fn work_through(beer: Recipe, lineup: Lineup) -> Text? {
   book = Schedule.of(beer, lineup).book
-  _ = (largest_step(beer, book.sheets), cost_per_liter(beer, book.sheets))
+  _ = (of_plan.largest_step(beer, book.series()), of_plan.cost_per_liter(beer, book.series()))
   for lot in book.lots {
     shown = used(book, lot)
     by_sheet = shown.steps[..shown.steps.size - 1]

@@ -1,30 +1,17 @@
 // The arithmetic of a changeover on Stretch, and of the batches in it.
-import ../rules/aroma
 import ../rules/dosing { Part }
-import ../rules/figures
 import ../rules/hops { Lot, in_grams }
 import ../rules/recipe { Addition, Recipe, house_id }
+import ../rules/series { Series }
 import ../rules/stretch { Changeover, kept_grams }
 import ../rules/units
 import ./of_doses
-import ./of_figures
+import ./of_series { step_method }
 import ./working { Step, Working, term }
 
-pub const step_method = "A step is how far a batch’s aroma is from the batch before, which is what a regular would notice. The first is measured from the house beer."
-
-pub fn step(recipe: Recipe, option: Changeover, at: Size) -> Working {
-  found = step_to(recipe, option, at)
+pub fn step(recipe: Recipe, brewed: Series, at: Size) -> Working {
+  found = of_series.step_to(recipe, brewed, at)
   Working { title: "Step in aroma", answer: found.result, method: step_method, steps: [found] }
-}
-
-fn step_to(recipe: Recipe, option: Changeover, at: Size) -> Step {
-  label = "Gaps in each note at batch {at + 1}"
-  if aroma.profile(recipe, option.book.batches[at]) is some(own)
-      and option.profile_before(recipe, at) is some(before) {
-    return of_figures.gaps(label, own, before)
-  }
-
-  Step { label, sum: "a rating or an oil figure is missing", result: none }
 }
 
 pub fn largest_step(recipe: Recipe, option: Changeover) -> Working {
@@ -38,26 +25,13 @@ pub fn largest_step(recipe: Recipe, option: Changeover) -> Working {
     title: "Largest step",
     answer: option.largest_step(recipe)?.text(),
     method: "{step_method}{caveat}",
-    steps: List.filled_by(option.book.batches.size, at => step_to(recipe, option, at)),
+    steps: of_series.aroma_steps(recipe, option.book.series()),
   }
 }
 
 pub fn cost_per_liter(recipe: Recipe, option: Changeover) -> Working {
-  (batches, currency) = (option.book.batches, recipe.currency)
-  costs =
-    batches.map(batch => term(units.money_if_known(figures.batch_cost(recipe, batch), currency)))
-  volumes = batches.map(batch => units.liters(figures.packaged(recipe, batch)))
-  cost = units.money_if_known(option.cost(recipe), currency)
-  volume = units.liters(option.packaged(recipe))
-  answer = units.money_if_known(option.cost_per_liter(recipe), currency)
-  steps: List<Step> = [
-    Step { label: "The batches cost", sum: costs.join(" + "), result: cost },
-    Step { label: "They package", sum: volumes.join(" + "), result: volume },
-    Step { label: "Per liter", sum: "{term(cost)} ÷ {volume}", result: answer },
-  ]
-
   method = "This covers the whole changeover, with the old stock at the price that you paid."
-  Working { title: "Cost per liter", answer, method, steps }
+  of_series.cost_per_liter(recipe, option.book.series(), method, (_, figure) => Text(figure))
 }
 
 pub fn stock_used(option: Changeover, lot: Lot) -> Working {

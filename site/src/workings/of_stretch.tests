@@ -4,6 +4,7 @@ import ../rules/ranking { Weights }
 import ../rules/recipe { HouseHop }
 import ../rules/scale { Criterion, Scale }
 import ../rules/stretch { Pace, Span }
+import ./of_figures
 import ./of_scores
 
 // Works out a candidate's score and a changeover to it, and checks that each weigh-out adds up.

@@ -4,16 +4,17 @@ import ./schedule { Lineup, Schedule }
 import ./stretch { Changeover, Pace }
 
 fn step_of(lineup: Lineup, beer: Recipe = pale) -> AromaStep? {
-  largest_step(beer, Schedule.of(beer, lineup).book.sheets)
+  Schedule.of(beer, lineup).book.series().largest_step(beer)
 }
 
 test "a plan that ends where Stretch does has its batches and its figures" (pace: Pace) {
   option = Changeover.of(pale, alone(bold), pace, 4) else panic("its doses are known")
   beer = Recipe { ..pale, batches_needed: 5 }
-  sheets = Schedule.of(beer, lineup_of([bold], pace: pace)).book.sheets
-  expect sheets.flat_map(it => List.filled(it.run.count(), it.batch.bill())) == option.book.batches
-  expect cost_per_liter(beer, sheets) == option.cost_per_liter(pale)
-  expect largest_step(beer, sheets)?.size == option.largest_step(pale)
+  book = Schedule.of(beer, lineup_of([bold], pace: pace)).book
+  expect book.sheets.flat_map(it => List.filled(it.run.count(), it.batch.bill()))
+    == option.book.batches
+  expect book.series().cost_per_liter(beer) == option.book.series().cost_per_liter(pale)
+  expect book.series().largest_step(beer)?.size == option.largest_step(pale)
 }
 
 test "of steps that tie, the first is given" {
