@@ -4,6 +4,7 @@ import ../rules/hops { Lot }
 import ../rules/schedule { PassedOver, Schedule, Stop }
 import ../rules/units
 import ../store
+import ./stops { shortage, stops_after }
 
 pub view Coverage(planned: Schedule, bittering: Lot?) {
   (beer, covered) = (store.recipe, planned.book.batch_count())
@@ -27,9 +28,7 @@ pub view Coverage(planned: Schedule, bittering: Lot?) {
       <p class="caution">{why_passed_over(passed)}</p>
     }
     if planned.stop is some(stop) {
-      <p class="caution">
-        "It stops before batch {(covered + 1).with_commas()}: {why_stopped(stop, bittering)}."
-      </p>
+      <p class="caution">{stops_after(covered, why_stopped(stop, bittering))}</p>
     }
   </section>
 }
@@ -43,13 +42,8 @@ fn why_passed_over(passed: PassedOver) -> Text {
 
 fn why_stopped(stop: Stop, bittering: Lot?) -> Text {
   match stop {
-    :short_of(lots) => lots.map(lot => shortage(lot, bittering)).join(", and ")
+    :short_of(lots) => lots.map(lot => shortage(lot, bittering: bittering)).join(", and ")
     :cannot_bitter(lot) => "the alpha acid of {lot.name} (the bittering lot) is unknown"
     :all_passed_over => "no replacement can be dosed"
   }
-}
-
-fn shortage(lot: Lot, bittering: Lot?) -> Text {
-  name = if lot.id == bittering?.id { "{lot.name} (the bittering lot)" } else { lot.name }
-  if lot.stock is none { "the stock of {name} is unknown" } else { "there isn’t enough {name}" }
 }

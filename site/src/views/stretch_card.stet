@@ -6,6 +6,7 @@ import ../rules/units
 import ../store
 import ../workings/of_stretch
 import ./figure { Figure, show_working }
+import ./stops { shortage, stops_after }
 
 // The chart has the aroma's line above, and a bar for each batch below.
 const chart_width = 360.0
@@ -51,14 +52,7 @@ pub view StretchCard(
     <Chart option={option} ceiling={ceiling}/>
     if not option.book.batches.is_empty() { <Totals option={option}/> }
     if option.short_of is some(lot) {
-      <p class="shortfall">
-        "It stops before batch {option.book.batches.size + 1}: "
-        if lot.stock is none {
-          "the stock of {lot.name} is unknown."
-        } else {
-          "there isn’t enough {lot.name}."
-        }
-      </p>
+      <p class="shortfall">{stops_after(option.book.batches.size, shortage(lot))}</p>
     }
     <button class="use" aria-label="Use this plan: {option.pace.label}" on.click={on.use()}>
       "Use this plan"
