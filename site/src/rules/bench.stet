@@ -7,6 +7,7 @@ import ./choices { Choice, Choices }
 import ./dosing { Part }
 import ./hops { Lot, have_own_ids }
 import ./matching { are_replacements }
+import ./names { look_alike }
 import ./recipe { HouseHop, Recipe, house_id }
 import ./scale { Scale }
 import ./schedule { Lineup }
@@ -134,22 +135,17 @@ pub fn Bench.lineup(self) -> Lineup? {
   }
 }
 
-// A page shows any run of spaces as one, so they can't tell two names apart.
-fn as_read(name: Str) -> Text {
-  unicode.name_key(name).replace("\u{a0}", " ").words().list().join(" ")
-}
-
 // The recipe as it's shown wherever the old hop stands beside the lots on offer.
 pub fn Bench.shown_recipe(self) -> Recipe {
   // The old hop never reads like a lot on offer.
-  claim every lot in @lots { as_read(lot.name) != as_read(result.hop.name) }
+  claim every lot in @lots { not look_alike(lot.name, result.hop.name) }
 
   // Only its name changes, and only if that's needed.
   claim result == Recipe { ..@recipe, hop: HouseHop { ..@recipe.hop, name: result.hop.name } }
-  claim if @lots.all(lot => as_read(lot.name) != as_read(@recipe.hop.name)) { result == @recipe }
+  claim if @lots.all(lot => not look_alike(lot.name, @recipe.hop.name)) { result == @recipe }
 
   var shown = copy @recipe, tries = 0
-  while @lots.any(lot => as_read(lot.name) == as_read(shown.hop.name)) {
+  while @lots.any(lot => look_alike(lot.name, shown.hop.name)) {
     // Another lot may even be named "Lodestar (old stock)".
     tries += 1
     number = if tries == 1 { "" } else { " {tries}" }
@@ -162,12 +158,6 @@ pub fn Bench.shown_recipe(self) -> Recipe {
 // The house hop, appraised as if it were a candidate.
 pub fn Bench.house(self) -> Appraisal? {
   Appraisal(@recipe, try Scale.of(@recipe), Candidate.of(@shown_recipe().hop.lot()))
-}
-
-// Names are compared as people read them, so "Foxfire " is "foxfire".
-pub fn Bench.lot_named(self, name: Str) -> Lot? {
-  wanted = unicode.name_key(name)
-  @lots.first_where(lot => unicode.name_key(lot.name) == wanted)
 }
 
 // The id of a lot or a blend that isn't on the bench yet.

@@ -4,6 +4,7 @@ import csv
 import unicode
 import ./bench { Bench, unsaved_id }
 import ./hops { Fact, Lot, Note }
+import ./names { lot_meant_by }
 import ./offer_cells {
   BadCell, Column, can_fill, column_headed, fill, has_foreign_sign, is_amount, is_figure, is_year,
   may_group_thousands,
@@ -177,12 +178,12 @@ fn Offer.add_row(edit self, cells: [Text], layout: Layout, bench: Bench) {
   // Such a row is a title, or a variety's name above its lots.
   if are_figures_blank(cells, layout) { fail BadCell { reason: "it has no figures or ratings" } }
 
-  if @lots.any(lot => unicode.name_key(lot.name) == unicode.name_key(name)) {
+  if lot_meant_by(name, @lots) is not none {
     fail BadCell { reason: "{name} is listed twice, and each lot needs its own name" }
   }
 
   check_points(cells, layout)
-  var lot = bench.lot_named(name) else Lot { id: unsaved_id, name }
+  var lot = lot_meant_by(name, bench.lots) else Lot { id: unsaved_id, name }
   for at, column in layout {
     fill(edit lot, column else continue, cells.get(at) else "", bench.recipe.currency)
   }

@@ -4,6 +4,7 @@ import widgets/dialog
 import widgets/toasts
 import ../rules/bench { unsaved_id }
 import ../rules/hops { Lot, Note }
+import ../rules/names { lot_meant_by }
 import ../store
 import ./unsaved { Unsaved }
 
@@ -37,7 +38,7 @@ view Form(lot: Lot) {
   var name = starting_name(lot)
   var draft = copy lot
 
-  live is_taken = store.bench.lot_named(@name) is some(other) and other.id != lot.id
+  live is_taken = lot_meant_by(@name, store.bench.lots) is some(other) and other.id != lot.id
 
   fn save() {
     trimmed = unicode.trim(@name)
