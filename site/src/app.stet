@@ -17,13 +17,14 @@ import ./views/recipe_form { RecipeForm }
 import ./views/stretch { Stretch }
 import ./views/unsaved { Unsaved }
 
-table Screen | label: Str {
-  compare    | "Compare"
-  stretch    | "Stretch"
-  plan       | "Plan"
-  lots       | "Lots"
-  recipe     | "Recipe"
-  method     | "Estimates"
+// A screen that sets the old hop beside the lots on offer marks it, and so does its masthead.
+table Screen | label: Str  | marks_old_hop: Bool {
+  compare    | "Compare"   | true
+  stretch    | "Stretch"   | true
+  plan       | "Plan"      | true
+  lots       | "Lots"      | false
+  recipe     | "Recipe"    | false
+  method     | "Estimates" | false
 }
 
 var screen = Screen.compare
@@ -71,11 +72,7 @@ view Masthead() {
     <hgroup>
       <h1>"Hop Substitution Bench"</h1>
       <p>
-        beer = if @screen is :compare | :stretch | :plan {
-          store.recipe
-        } else {
-          store.bench.recipe
-        }
+        beer = if @screen.marks_old_hop { store.marked_recipe } else { store.typed_recipe }
         "Replacing {beer.hop.name} in {beer.name}"
         if store.is_example { " (an invented example)" }
       </p>

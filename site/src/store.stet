@@ -15,7 +15,6 @@ live saved_weights = storage.slot("weights", Weights {})
 
 pub live bench = @saved_bench.value
 pub live weights = @saved_weights.value
-pub live recipe = @bench.shown_recipe()  // `bench.recipe` has the old hop's name as it was typed.
 pub live field = @bench.field()
 pub live places = ranking.places(@field, @weights)
 pub live columns = standings.columns(@field, @weights)
@@ -25,6 +24,11 @@ pub live is_unreadable = @saved_bench.is_unreadable
 pub live has_failed_to_save = @saved_bench.has_failed
 pub live can_undo = @history.can_undo()
 pub live can_redo = @history.can_redo()
+
+// These differ only in the old hop's name. Recipe edits it, so it needs the typed one. Whatever may
+// show the old hop beside a lot on offer needs the marked one, which may end in "(old stock)".
+pub live typed_recipe = @bench.recipe
+pub live marked_recipe = @bench.marked_recipe()
 
 pub fn set_weight(criterion: Criterion, weight: Weight) {
   claim never uses change

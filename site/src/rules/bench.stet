@@ -135,8 +135,9 @@ pub fn Bench.lineup(self) -> Lineup? {
   }
 }
 
-// The recipe as it's shown wherever the old hop stands beside the lots on offer.
-pub fn Bench.shown_recipe(self) -> Recipe {
+// The recipe as it's shown wherever the old hop stands beside the lots on offer. `recipe` has its
+// name as it was typed, and this one marks it "(old stock)" if a lot's looks like it.
+pub fn Bench.marked_recipe(self) -> Recipe {
   // The old hop never reads like a lot on offer.
   claim every lot in @lots { not look_alike(lot.name, result.hop.name) }
 
@@ -144,20 +145,20 @@ pub fn Bench.shown_recipe(self) -> Recipe {
   claim result == Recipe { ..@recipe, hop: HouseHop { ..@recipe.hop, name: result.hop.name } }
   claim if @lots.all(lot => not look_alike(lot.name, @recipe.hop.name)) { result == @recipe }
 
-  var shown = copy @recipe, tries = 0
-  while @lots.any(lot => look_alike(lot.name, shown.hop.name)) {
+  var marked = copy @recipe, tries = 0
+  while @lots.any(lot => look_alike(lot.name, marked.hop.name)) {
     // Another lot may even be named "Lodestar (old stock)".
     tries += 1
     number = if tries == 1 { "" } else { " {tries}" }
-    shown.hop.name = "{unicode.trim(@recipe.hop.name)} (old stock{number})"
+    marked.hop.name = "{unicode.trim(@recipe.hop.name)} (old stock{number})"
   }
 
-  shown
+  marked
 }
 
 // The house hop, appraised as if it were a candidate.
 pub fn Bench.house(self) -> Appraisal? {
-  Appraisal(@recipe, try Scale.of(@recipe), Candidate.of(@shown_recipe().hop.lot()))
+  Appraisal(@recipe, try Scale.of(@recipe), Candidate.of(@marked_recipe().hop.lot()))
 }
 
 // The id of a lot or a blend that isn't on the bench yet.

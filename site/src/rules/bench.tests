@@ -113,7 +113,7 @@ fn old_hop_beside(names: [Str]) -> Text {
   var bench = stocked
   bench.recipe.hop.name = "Old Crop"
   for name in names { bench.save_lot(Lot { id: unsaved_id, name }) }
-  bench.shown_recipe().hop.name
+  bench.marked_recipe().hop.name
 }
 
 test "the old hop is marked just while a lot's name reads like its own" {

@@ -27,13 +27,13 @@ fn add_addition() {
 }
 
 pub view Additions() {
-  live additions = store.recipe.additions
+  live additions = store.typed_recipe.additions
   live lines = List.filled_by(@additions.size, at => Line { at, addition: @additions[at] })
   live table = data_table.table(@lines, line => "{line.at}", @columns, is_paged: false)
-  live bill = house_bill(store.recipe)
+  live bill = house_bill(store.typed_recipe)
 
   <section class="panel stack">
-    <h3>"Additions of {store.bench.recipe.hop.name}"</h3>
+    <h3>"Additions of {store.typed_recipe.hop.name}"</h3>
     <data_table.Table table={@table} label="Additions" empty="There are no additions yet.">
       view cell(line, field) {
         <Cell at={line.at} addition={line.addition} field={field}/>
@@ -41,9 +41,9 @@ pub view Additions() {
     </data_table.Table>
     <div class="row">
       <button on.click={add_addition()}><Icon name={icons.plus}/>"Add an addition"</button>
-      if units.ibu(estimates.bitterness(store.recipe, @bill)) is some(ibu)
+      if units.ibu(estimates.bitterness(store.typed_recipe, @bill)) is some(ibu)
           and units.milliliters(estimates.dry_hop_oil(@bill)) is some(oil) {
-        weight = units.grams_as_kilos(@bill.grams_of(store.recipe.hop.lot()))
+        weight = units.grams_as_kilos(@bill.grams_of(store.typed_recipe.hop.lot()))
         <span class="end" id="recipe-totals">
           "{weight} a batch, for {ibu} and {oil} of dry-hop oil"
         </span>

@@ -136,14 +136,16 @@ view Preview(entry: Appraisal) {
   </button>
   <div class="preview">
     <Radar
-      profile={entry.profile(store.recipe)}
-      house={aroma.house_profile(store.recipe)}
+      profile={entry.profile(store.marked_recipe)}
+      house={aroma.house_profile(store.marked_recipe)}
       has_labels={true}
     />
     <dl>
       for criterion in Criterion.all {
         <dt>{criterion.label}</dt>
-        <dd><Known text={units.figure(entry.figures, criterion, store.recipe.currency)}/></dd>
+        <dd>
+          <Known text={units.figure(entry.figures, criterion, store.marked_recipe.currency)}/>
+        </dd>
       }
       <dt>"Score"</dt>
       <dd><Standing entry={entry}/></dd>

@@ -6,7 +6,7 @@ import ../rules/units
 import ../store
 import ./tables { Line }
 
-live additions = store.recipe.additions
+live additions = store.marked_recipe.additions
 live lines = List.filled_by(@additions.size, at => Line { at, name: @additions[at].label() })
 
 // A batch may have six lots. They share a cell, since six columns fit neither paper nor a phone.

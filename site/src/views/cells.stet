@@ -24,12 +24,12 @@ fn explain(entry: Appraisal, needed: Bill?, title: Str, work_out: fn(Bill) -> Wo
 
 pub view Weighed(entry: Appraisal, criterion: Criterion) {
   <Figure
-    text={units.figure(entry.figures, criterion, store.recipe.currency)}
+    text={units.figure(entry.figures, criterion, store.marked_recipe.currency)}
     on.click={explain(
       entry,
       entry.bill,
       criterion.label,
-      bill => of_figures.figure(store.recipe, bill, criterion),
+      bill => of_figures.figure(store.marked_recipe, bill, criterion),
     )}
   />
   if entry.points(criterion) is some(points) {
@@ -43,23 +43,31 @@ pub view Dose(entry: Appraisal, addition: Addition) {
   parts = entry.candidate.parts
 
   <Figure
-    text={match_addition(store.recipe.hop, addition, parts).map(doses => units.doses(doses))}
-    on.click={show_working(entry.candidate.name, of_doses.dose(store.recipe, addition, parts))}
+    text={match_addition(store.marked_recipe.hop, addition, parts).map(doses => units.doses(doses))}
+    on.click={show_working(
+      entry.candidate.name,
+      of_doses.dose(store.marked_recipe, addition, parts),
+    )}
   />
 }
 
 pub view Bitterness(entry: Appraisal) {
-  kettle = kettle_bill(store.recipe, entry.candidate.parts)
-  ibu = if kettle is some(bill) { estimates.bitterness(store.recipe, bill) } else { none }
+  kettle = kettle_bill(store.marked_recipe, entry.candidate.parts)
+  ibu = if kettle is some(bill) { estimates.bitterness(store.marked_recipe, bill) } else { none }
 
   <Figure
     text={units.ibu(ibu)}
-    on.click={explain(entry, kettle, "Bitterness", bill => of_doses.bitterness(store.recipe, bill))}
+    on.click={explain(
+      entry,
+      kettle,
+      "Bitterness",
+      bill => of_doses.bitterness(store.marked_recipe, bill),
+    )}
   />
 }
 
 pub view DryHopOil(entry: Appraisal) {
-  dry_hops = dry_hop_bill(store.recipe, entry.candidate.parts)
+  dry_hops = dry_hop_bill(store.marked_recipe, entry.candidate.parts)
   oil = if dry_hops is some(bill) { estimates.dry_hop_oil(bill) } else { none }
 
   <Figure

@@ -7,7 +7,7 @@ import ../store
 import ./stops { shortage, stops_after }
 
 pub view Coverage(planned: Schedule, bittering: Lot?) {
-  (beer, covered) = (store.recipe, planned.book.batch_count())
+  (beer, covered) = (store.marked_recipe, planned.book.batch_count())
 
   <section class="panel coverage" aria-live="polite">
     <h3>

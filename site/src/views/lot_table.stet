@@ -51,7 +51,7 @@ pub view LotTable(lots: [Lot], label: Str, title: view(Lot)) {
     view cell(line, field) {
       lot = lots.get(line.at) else return
       if Fact.from_name(field) is some(fact) {
-        <Known text={units.fact(lot, fact, store.recipe.currency)}/>
+        <Known text={units.fact(lot, fact, store.typed_recipe.currency)}/>
       } else if Note.from_name(field) is some(note) {
         <Known text={lot.rating(note)?.text()}/>
       } else {

@@ -44,7 +44,7 @@ pub view Matrix() {
       </tbody>
       <tbody class="doses">
         <Divider label="Doses for one batch"/>
-        for at, addition in store.recipe.additions key at {
+        for at, addition in store.marked_recipe.additions key at {
           <Row label={addition.label()}>
             view cell(entry) { <cells.Dose entry={entry} addition={addition}/> }
           </Row>
@@ -62,7 +62,7 @@ pub view Matrix() {
           <Row label={fact.label}>
             view cell(entry) {
               for part in entry.candidate.parts key part.lot.id {
-                <div><Known text={units.fact(part.lot, fact, store.recipe.currency)}/></div>
+                <div><Known text={units.fact(part.lot, fact, store.marked_recipe.currency)}/></div>
               }
             }
           </Row>
@@ -118,8 +118,8 @@ view Heading(column: Column) {
       <EditButton candidate={column.entry.candidate}/>
     }
     <Radar
-      profile={column.entry.profile(store.recipe)}
-      house={aroma.house_profile(store.recipe)}
+      profile={column.entry.profile(store.marked_recipe)}
+      house={aroma.house_profile(store.marked_recipe)}
       has_labels={is_house}
     />
   </th>

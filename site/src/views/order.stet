@@ -38,7 +38,7 @@ pub view OrderPanel(book: BrewBook) {
 }
 
 view Cell(book: BrewBook, purchase: Purchase, field: Str) {
-  currency = store.recipe.currency
+  currency = store.marked_recipe.currency
 
   match field {
     "ordered" => <Figure
@@ -90,7 +90,7 @@ view Total(label: Str, children: view()) {
 }
 
 view Totals(book: BrewBook, bought: Order) {
-  (beer, old_hop, brewed) = (store.recipe, store.recipe.hop.lot(), book.series())
+  (beer, old_hop, brewed) = (store.marked_recipe, store.marked_recipe.hop.lot(), book.series())
 
   <dl>
     <Total label="Total cost">

@@ -17,7 +17,11 @@ pub view Plan(on.start) {
     <header class="screen-title">
       <hgroup>
         <h2 id={title_id} tabindex="-1">
-          if @lineup is none { "There’s no plan yet" } else { "The plan for {store.recipe.name}" }
+          if @lineup is none {
+            "There’s no plan yet"
+          } else {
+            "The plan for {store.marked_recipe.name}"
+          }
         </h2>
       </hgroup>
       if @lineup is not none {
@@ -38,7 +42,7 @@ pub view Plan(on.start) {
 }
 
 view Planned(chosen: Choices, lineup: Lineup) {
-  live planned = Schedule.of(store.recipe, lineup)
+  live planned = Schedule.of(store.marked_recipe, lineup)
 
   <div class="pair">
     <div class="screen">

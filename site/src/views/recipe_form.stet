@@ -41,8 +41,8 @@ pub view RecipeForm() {
     </header>
     <div class="pair">
       <div class="screen">
-        <Beer beer={store.recipe}/>
-        <Hop hop={store.bench.recipe.hop}/>
+        <Beer beer={store.typed_recipe}/>
+        <Hop hop={store.typed_recipe.hop}/>
       </div>
       <Additions/>
     </div>
@@ -165,7 +165,7 @@ view Hop(hop: HouseHop) {
           </label>
         }
       </fieldset>
-      profile = aroma.house_profile(store.recipe)
+      profile = aroma.house_profile(store.typed_recipe)
       <Radar profile={profile} house={profile} has_labels={true}/>
     </div>
   </section>

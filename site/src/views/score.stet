@@ -8,7 +8,7 @@ import ./figure { Figure, show_working }
 
 pub view Score(entry: Appraisal) {
   fn open() {
-    show_working(entry.candidate.name, of_scores.score(store.recipe, entry, store.weights))
+    show_working(entry.candidate.name, of_scores.score(store.marked_recipe, entry, store.weights))
   }
 
   if entry.candidate.id == house_id {

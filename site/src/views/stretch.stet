@@ -26,7 +26,7 @@ pub view Stretch(on.planned) {
     <header class="screen-title">
       <hgroup>
         <h2>
-          hop = store.recipe.hop
+          hop = store.marked_recipe.hop
           if hop.stock == 0 {
             "There’s no {hop.name} left to stretch"
           } else {
@@ -52,11 +52,11 @@ pub view Stretch(on.planned) {
 }
 
 view Changeovers(candidate: Candidate, on.planned) {
-  live suggested = gentlest_span(store.recipe, candidate.parts)
+  live suggested = gentlest_span(store.marked_recipe, candidate.parts)
   live span: Span = @chosen_span else @suggested
   live options =
-    Pace.all.filter_map(pace => Changeover.of(store.recipe, candidate.parts, pace, @span))
-  live best_pace = gentlest(store.recipe, @options)
+    Pace.all.filter_map(pace => Changeover.of(store.marked_recipe, candidate.parts, pace, @span))
+  live best_pace = gentlest(store.marked_recipe, @options)
   live ceiling = stretch_card.highest_difference(@options)
 
   fn use_plan(pace: Pace) {

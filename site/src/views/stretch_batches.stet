@@ -56,7 +56,7 @@ pub view StretchBatches(option: Changeover, parts: [Part]) {
 
 view Cell(option: Changeover, brewed: Series, parts: [Part], at: Size, field: Str) {
   batch = option.book.batches.get(at) else return
-  beer = store.recipe
+  beer = store.marked_recipe
   subject = "{option.pace.label}, batch {at + 1}"
 
   if Criterion.from_name(field) is some(criterion) {

@@ -15,7 +15,9 @@ const line_height = 58.0
 const bar_floor = 172.0
 const bar_height = 52.0
 
-fn difference(batch: Bill) -> F64? { F64(try Figures.of(store.recipe, batch).aroma_difference) }
+fn difference(batch: Bill) -> F64? {
+  F64(try Figures.of(store.marked_recipe, batch).aroma_difference)
+}
 
 // The charts share one scale, so that their slopes can be compared.
 pub fn highest_difference(options: [Changeover]) -> F64 {
@@ -61,7 +63,7 @@ pub view StretchCard(
 }
 
 view Totals(option: Changeover) {
-  (beer, subject) = (store.recipe, option.pace.label)
+  (beer, subject) = (store.marked_recipe, option.pace.label)
 
   <dl>
     <dt>"Largest step in aroma"</dt>
@@ -112,7 +114,7 @@ view Chart(option: Changeover, ceiling: F64) {
     <Bar left={0.0} slot={slot} old_share={1.0} label="Now"/>
     for at, allowance in option.allowances key at {
       share = if at < option.book.batches.size {
-        some(F64(allowance) / F64(store.recipe.total_grams()))
+        some(F64(allowance) / F64(store.marked_recipe.total_grams()))
       } else {
         none
       }
