@@ -7,30 +7,29 @@ import ./brew_sheets { BrewSheets }
 import ./coverage { Coverage }
 import ./order { OrderPanel }
 import ./plan_choices { PlanChoices }
+import ./plan_trial
 
 pub const title_id = "plan-title"
 
 pub view Plan(on.start) {
-  live lineup = plan_choices.shown_bench.lineup()
-
   <div class="screen whole-plan">
     <header class="screen-title">
       <hgroup>
         <h2 id={title_id} tabindex="-1">
-          if @lineup is none {
+          if plan_trial.lineup is none {
             "There’s no plan yet"
           } else {
             "The plan for {store.marked_recipe.name}"
           }
         </h2>
       </hgroup>
-      if @lineup is not none {
+      if plan_trial.lineup is not none {
         <button class="unprinted" on.click={Window.print()}>
           <Icon name={icons.printer}/>"Print"
         </button>
       }
     </header>
-    if plan_choices.shown_bench.plan is some(chosen) and @lineup is some(lineup) {
+    if plan_trial.chosen is some(chosen) and plan_trial.lineup is some(lineup) {
       <Planned chosen={chosen} lineup={lineup}/>
     } else {
       <p class="panel row">

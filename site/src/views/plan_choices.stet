@@ -1,59 +1,17 @@
-// The plan's controls. Each choice is saved once it's settled on, and is one step for Undo.
-import ../rules/choices { Choice, Choices, max_fallbacks }
+// The plan's controls. plan_trial.stet decides when a choice is saved.
+import ../rules/choices { Choices, max_fallbacks }
 import ../rules/stretch { Pace, longest_span, shortest_span }
 import ../store
+import ./plan_trial { Trial, choose }
 
 // These are in the bench's order and not the ranking's, so that no weight can move them.
 live offered = store.bench.candidates()
 
-// A closed list reports each option that a key moves it to. Such a choice is only tried out, in
-// place of the one before it, until the brewer leaves the list or presses Enter.
-var tried: Choice? = none
-var is_key_down = false
-
-pub live shown_bench = store.bench.trying(@tried)
-
-fn choose(choice: Choice) {
-  @tried = choice
-  if not @is_key_down { settle() }
-}
-
-fn settle() {
-  @is_key_down = false
-  choice = @tried.take() else return
-  store.change(it => it.choose(choice))
-}
-
-// A key moves a closed list at once. One that opens the list sends no keyup, so it's given up on.
-action hear_key(key: Text) {
-  restart if running
-
-  if key == "Enter" {
-    settle()
-  } else {
-    @is_key_down = true
-    await sleep(100ms)
-    @is_key_down = false
-  }
-}
-
 pub view PlanChoices(chosen: Choices) {
-  // Leaving the screen or the page leaves the list too.
-  task settle_on_leaving {
-    on_exit(() => settle())
-    loop {
-      await Window.wait_for(["pagehide"])
-      settle()
+  <Trial class="panel fields choices unprinted">
+    for at in 0..=max_fallbacks {
+      <Replacement tried_ids={chosen.replacement_ids} at={at}/>
     }
-  }
-
-  <div
-    class="panel fields choices unprinted"
-    on.keydown={hear_key(event.key)}
-    on.keyup={@is_key_down = false}
-    on.focusout={settle()}
-  >
-    for at in 0..=max_fallbacks { <Replacement ids={chosen.replacement_ids} at={at}/> }
     <label class="short">
       "Pace"
       <select value={chosen.pace} on.change={choose(:pace(value))}>
@@ -73,28 +31,37 @@ pub view PlanChoices(chosen: Choices) {
         for lot in store.bench.lots { <option value={lot.id}>{lot.name}</option> }
       </select>
     </label>
-  </div>
+  </Trial>
 }
 
-view Replacement(ids: [Int], at: Size) {
+fn is_elsewhere(id: Int, ids: [Int], at: Size) -> Bool {
+  ids.find(id) is some(place) and place != at
+}
+
+// `tried_ids` differ from the saved ones only while a choice is being tried.
+view Replacement(tried_ids: [Int], at: Size) {
   saved_ids = store.bench.plan?.replacement_ids else return
 
-  // While "None" is tried out, the fallback after it doesn't yet move up into this list.
-  shown_id = match @tried {
-    some(:no_fallback(place)) => if place == at { none } else { saved_ids.get(at) }
-    else => ids.get(at)
+  // While "None" is tried, the next fallback doesn't yet move up, or it would take the place of
+  // the option that the keys are on.
+  shown_id = match plan_trial.emptied_place {
+    none => tried_ids.get(at)
+    some(emptied) if emptied == at => none
+    some(_) => saved_ids.get(at)
   }
+
+  // One that's elsewhere in the plan is swapped with this one, so an empty place can't offer it.
+  can_swap = at < saved_ids.size
 
   <label>
     if at == 0 { "Replacement" } else { "Fallback {at}" }
     <select
-      disabled={at > ids.size}
+      disabled={at > tried_ids.size}
       value={shown_id}
       on.change={choose(if value is some(id) { :replacement(at, id) } else { :no_fallback(at) })}
     >
       if at > 0 { <option value="">"None"</option> }
-      // An empty place has nothing to swap with one that's already in the plan.
-      for candidate in @offered if at < saved_ids.size or (ids.find(candidate.id) else at) == at {
+      for candidate in @offered if can_swap or not is_elsewhere(candidate.id, tried_ids, at) {
         <option value={candidate.id}>{candidate.name}</option>
       }
     </select>

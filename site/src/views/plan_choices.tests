@@ -86,3 +86,11 @@ test "two tabs edit the one plan, and keep each other's changes" {
   expect shown_choices(tab) == ["Sunfleck", "None", "None", "Even split", "5 batches", "Ironbark"]
   expect shown_choices(other) == shown_choices(tab)
 }
+
+test "only a list that has a replacement offers the plan's others, to swap with" {
+  tab = open_plan("Foxfire")
+  tab.type("Fallback 1", "Tidewater")
+  options = [1, 2, 3].map(place => tab.texts(css(".choices > :nth-child({place}) option")))
+  expect options.map(names => names.count(name => name is "Foxfire" | "Tidewater")) == [2, 2, 0]
+  expect options[2] == ["None", "Sunfleck", "Parson’s Gold", "Quillon", "Ironbark", the_blend]
+}
