@@ -3,151 +3,76 @@
 import csv
 import unicode
 import ./bench { Bench, unsaved_id }
-import ./hops { Fact, Lot, Note }
+import ./hops { Lot }
 import ./names { lot_meant_by }
-import ./offer_cells {
-  BadCell, Column, can_fill, column_headed, fill, has_foreign_sign, is_amount, is_figure, is_year,
-  may_group_thousands,
-}
+import ./offer_cells { BadCell, Column, fill, has_foreign_sign, may_group_thousands }
 import ./offer_quotes { ditto, quote_dittos, separator_of }
+import ./offer_rows { Above, Kind, Layout, Row }
 import ./recipe { Currency }
 
 // A lot that's already on the bench has its id here, and keeps any figure that has no column.
 pub data Offer { lots: List<Lot> = [], problems: List<Text> = [] }
 
-// What each cell of a row holds. Those that are none are ignored.
-type Layout = List<Column?>
-
 pub fn read_offer(text: Str, bench: Bench) -> Offer {
   separator = separator_of(text)
   leniency = csv.Leniency { quotes: :allow_bare, trim_around_quotes: true }
   repaired = csv.repair(quote_dittos(text, separator), separator, leniency)
-  var rows = csv.reader(repaired, separator), offer = Offer {}
-  var headings: Layout? = none
-
-  // The width of the last row that may be headings, though none of its words is known.
-  var doubtful_width = 0
+  var rows = csv.reader(repaired, separator), offer = Offer {}, above = Above.nothing
   loop {
     has_row = rows.next() catch e {
-      offer.problems.push("Reading stopped at line {e.line}. Check its quotation marks.")
+      offer.report(e.line, :bad_quotes)
       break
     }
 
     if not has_row { break }
-    written = rows.row.map(cell => Text(unicode.trim(cell)))
-    width = 1 + (written.find_last_where(cell => not cell.is_empty()) else continue)
-    has_ditto = written.has(ditto)
-    if has_ditto {
-      offer.problems.push(
-        "Line {rows.line} is left out: a lone {ditto} may be a ditto mark, so write that cell out."
-      )
-    }
-
-    // A row of headings still governs the rows below it, even with a ditto mark for one.
-    cells = written.map(cell => if cell == ditto { Text("") } else { cell })
-    if are_headings(cells, headings, bench.recipe.currency) {
-      if headings is not none and not cells.any(cell => is_only_a_heading(cell)) {
-        offer.problems.push("Line {rows.line} is read as headings. If it’s a lot, remove it.")
-      }
-
-      headings = offer.read_headings(cells, bench.recipe.currency)
-    } else if headings is none and width <= doubtful_width {
-      offer.problems.push(
-        "Line {rows.line} is left out: none of its headings is known, so use “Lot”, “Alpha” and so on."
-      )
-    } else {
-      if has_only_words(cells) { doubtful_width = width }
-      if has_ditto { continue }
-      offer.add_row(cells, (copy headings) else usual_layout(cells), bench) catch e {
-        offer.problems.push("Line {rows.line} is left out: {e.reason}.")
-      }
-    }
+    row = Row.of(rows.row.map(cell => Text(unicode.trim(cell)))) else continue
+    offer.read_row(row, rows.line, edit above, bench)
   }
 
   offer
 }
 
-// After its first cell, the row has words and no figure.
-fn has_only_words(cells: [Text]) -> Bool {
-  cells[1..].any(cell => not cell.is_empty()) and not cells[1..].any(cell => is_figure(cell))
-}
+fn Offer.read_row(edit self, row: Row, line: Int, edit above: Above, bench: Bench) {
+  kind = row.kind(above, bench.recipe.currency)
+  doubts = doubts_about(row, kind)
+  for doubt in doubts { @report(line, doubt) }
 
-fn are_headings(cells: [Text], above: Layout?, currency: Currency) -> Bool {
-  if begins_a_table(cells, above else usual_layout(cells), currency) { return true }
-  if above is not none { return false }
-  known = cells.filter_map(cell => column_headed(cell))
-  if has_only_words(cells) { return not known.is_empty() }
-
-  // A heading may be a number, and a lot may be described by notes.
-  if cells.get(1) is some(second) and column_headed(second) is not none { return true }
-  known.size >= 2 and known.any(column => column is not :rating(_))
-}
-
-// A row with a known heading does, unless it's a title or a lot under the headings above.
-fn begins_a_table(cells: [Text], above: Layout, currency: Currency) -> Bool {
-  known = cells.filter_map(cell => column_headed(cell))
-  if known.is_empty() { return false }
-
-  // A title may be a word such as "Variety" or "Citrus".
-  is_title =
-    cells[1..].all(cell => column_headed(cell) is none) or not known.any(it => holds_figures(it))
-  if is_title and are_figures_blank(cells, above) { return false }
-
-  for at, cell in cells {
-    column = (above.get(at) else break) else continue
-    if can_fill(column, cell, currency) and not is_year(cell) { return false }
+  // Headings govern the rows below even if they're in doubt, but a lot in doubt is left out.
+  if kind is :headings | :headings_or_lot {
+    above = :headings(@read_headings(row, bench.recipe.currency))
+  } else if doubts.is_empty() {
+    @add_lot(row, row.layout_under(above), bench) catch e { @report(line, :bad_row(e.reason)) }
   }
 
-  // A lot's figure may also be doubtful or missing, but a column seldom lacks a heading.
-  has_gap = above.find_where(it => holds_figures(it)) is some(at) and cells.get(at) == ""
-  has_amount = cells[1..].any(cell => is_amount(cell))
-  not ((has_gap or has_amount) and only_describes_a_lot(cells, above))
+  if kind == :lot_or_unknown_headings { above = :unknown_headings(row.width) }
 }
 
-// A lot may be described as "Citrus", and its stock given as "Available".
-fn is_only_a_heading(cell: Str) -> Bool {
-  column_headed(cell) is some(:name | :fact(_)) and cell.lower_ascii() != "available"
+type Problem = bad_quotes | ditto | may_be_a_lot | unknown_headings | bad_row(reason: Text)
+
+fn doubts_about(row: Row, kind: Kind) -> List<Problem> {
+  var doubts = List<Problem>()
+  if row.has_ditto { doubts.push(:ditto) }
+  if kind == :headings_or_lot { doubts.push(:may_be_a_lot) }
+  if kind == :under_unknown_headings { doubts.push(:unknown_headings) }
+  doubts
 }
 
-// Each known word may describe a lot, and none stands where some other figure should.
-fn only_describes_a_lot(cells: [Text], above: Layout) -> Bool {
-  every at, cell in cells {
-    (word, column) = (column_headed(cell), above.get(at) else none)
-    not is_only_a_heading(cell) and (word is none or word == column or not holds_figures(column))
-  }
+fn Offer.report(edit self, line: Int, problem: Problem) {
+  @problems.push(match problem {
+    :bad_quotes => "Reading stopped at line {line}. Check its quotation marks."
+    :ditto => "Line {line} is left out: a lone {ditto} may be a ditto mark, so write that cell out."
+    :may_be_a_lot => "Line {line} is read as headings. If it’s a lot, remove it."
+    :unknown_headings =>
+      "Line {line} is left out: none of its headings is known, so use “Lot”, “Alpha” and so on."
+    :bad_row(reason) => "Line {line} is left out: {reason}."
+  })
 }
 
-// Without headings, the cells are in the order of the page's own table.
-fn usual_layout(cells: [Text]) -> Layout {
-  var layout: Layout = [Column.name]
-  for fact in Fact.all { layout.push(Column.fact(fact)) }
-
-  // A supplier's row may end in spare cells, which say nothing of the brewer's ratings.
-  if has_cells_beyond(cells, layout) {
-    for note in Note.all { layout.push(Column.rating(note)) }
-  }
-
-  layout[..min(cells.size, layout.size)]
-}
-
-fn has_cells_beyond(cells: [Text], layout: Layout) -> Bool {
-  cells[min(layout.size, cells.size)..].any(cell => not cell.is_empty())
-}
-
-fn holds_figures(column: Column?) -> Bool { column is some(:fact(_) | :rating(_)) }
-
-// A cell that says "n/a" or the like isn't blank.
-fn are_figures_blank(cells: [Text], layout: Layout) -> Bool {
-  every at, cell in cells {
-    cell.is_empty() or not holds_figures(layout.get(at) else none)
-  }
-}
-
-fn Offer.read_headings(edit self, cells: [Text], currency: Currency) -> Layout {
-  has_names = cells.any(heading => column_headed(heading) == Column.name)
+fn Offer.read_headings(edit self, row: Row, currency: Currency) -> Layout {
+  has_names = row.known.has(Column.name)
   var layout: Layout = []
-  for at, heading in cells {
-    var column = column_headed(heading)
+  for at, heading in row.cells {
+    var column = row.known[at]
     if at == 0 and column is none and not has_names { column = Column.name }
     if column is some(:fact(fact)) and has_foreign_sign(heading, fact, currency) { column = none }
     if column != Column.name and layout.has(column) { column = none }
@@ -161,12 +86,12 @@ fn Offer.read_headings(edit self, cells: [Text], currency: Currency) -> Layout {
   layout
 }
 
-fn Offer.add_row(edit self, cells: [Text], layout: Layout, bench: Bench) {
-  if has_cells_beyond(cells, layout) {
+fn Offer.add_lot(edit self, row: Row, layout: Layout, bench: Bench) {
+  if row.has_cells_beyond(layout) {
     fail BadCell { reason: "it has more cells than there are columns" }
   }
 
-  name = name_in(cells, layout)
+  name = name_in(row.cells, layout)
   if name.is_blank() {
     fail BadCell { reason: "it has no name, which goes first or under the heading “Lot”" }
   }
@@ -176,16 +101,16 @@ fn Offer.add_row(edit self, cells: [Text], layout: Layout, bench: Bench) {
   }
 
   // Such a row is a title, or a variety's name above its lots.
-  if are_figures_blank(cells, layout) { fail BadCell { reason: "it has no figures or ratings" } }
+  if row.has_blank_figures(layout) { fail BadCell { reason: "it has no figures or ratings" } }
 
   if lot_meant_by(name, @lots) is not none {
     fail BadCell { reason: "{name} is listed twice, and each lot needs its own name" }
   }
 
-  check_points(cells, layout)
+  check_points(row.cells, layout)
   var lot = lot_meant_by(name, bench.lots) else Lot { id: unsaved_id, name }
   for at, column in layout {
-    fill(edit lot, column else continue, cells.get(at) else "", bench.recipe.currency)
+    fill(edit lot, column else continue, row.cells.get(at) else "", bench.recipe.currency)
   }
 
   @lots.push(lot)

@@ -49,22 +49,25 @@ fn says_unknown(cell: Str) -> Bool {
   cell.lower_ascii() is "?" | "-" | "–" | "—" | "n/a" | "na" | "tbd" | "pending" | "unknown"
 }
 
-// Whether a cell is meant as a figure, even one that can't be read.
-pub fn is_figure(cell: Str) -> Bool {
+// What a cell looks like, whichever column it's in.
+pub type Shape =
+  | blank
+  | words  // "Citrus" or "POA"
+  | numbered_words  // "2026" or "5 kg bags", which may be a heading
+  | amount  // "12", "11-13", "100 lb" or "n/a", which is meant as a figure even if it can't be read
+
+pub fn shape_of(cell: Str) -> Shape {
+  if cell.is_empty() { return :blank }
   var text: Text = cell
   for currency in Currency.all { text = without_unit(text, currency.sign) }
-  says_unknown(cell) or text.bytes.first() is some('0'..='9')
+  if not says_unknown(cell) and text.bytes.first() is not some('0'..='9') { return :words }
+  if is_year(cell) or cell.words().list().size > 2 { :numbered_words } else { :amount }
 }
 
 // Whether a cell begins with a crop's year, as a heading such as "2026 price" does.
 pub fn is_year(cell: Str) -> Bool {
   digits = cell.bytes.find_where(byte => not byte.is_digit()) else cell.size
   cell.first_bytes(digits).to_int() is some(2010..=2049)
-}
-
-// Whether a cell is a figure with at most a unit, as "100 lb" is and the heading "5 kg bags" isn't.
-pub fn is_amount(cell: Str) -> Bool {
-  is_figure(cell) and not is_year(cell) and cell.words().list().size <= 2
 }
 
 // Whether a cell's point stands where a mark for thousands would, as in "€1.200/kg".
@@ -110,11 +113,11 @@ pub fn fill(edit lot: Lot, column: Column, cell: Str, currency: Currency) {
   }
 }
 
-// Whether a cell has a figure that this column would take.
-pub fn can_fill(column: Column, cell: Str, currency: Currency) -> Bool {
+// Whether `fill` would take this cell as the column's figure. That goes by its unit and its range.
+pub fn Column.accepts(self, cell: Str, currency: Currency) -> Bool {
   var lot = Lot { id: 0, name: "Any" }
-  fill(edit lot, column, cell, currency) catch _ { return false }
-  column != Column.name and not cell.is_empty()
+  fill(edit lot, self, cell, currency) catch _ { return false }
+  self != Column.name and not cell.is_empty()
 }
 
 fn read_cell<T: Owned>(cell: Str, units: [Str], wanted: Str, check: fn(F64) -> T?) -> T?
