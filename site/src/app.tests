@@ -1,7 +1,28 @@
 import test_tabs { css, open_tab }
-import ./views/planning { plan_totals }
+import ./views/editing { edit_lot, paste }
+import ./views/planning { coverage_lines, order_lines, plan_totals }
 
 with test_tabs
+
+test "README.md's example runs as shown" {
+  tab = open_tab("/")
+  expect paste(tab, "Lot,Price\nSunfleck,50").is_empty()
+  edit_lot(tab, "Sunfleck", "Bag size, kg", "5")
+  expect tab.is_visible("Sunfleck 40 + Tidewater 60 is the best fit")
+  tab.click("Stretch")
+  expect tab.is_visible("over 5 batches")
+  tab.click("Use this plan: Taper")
+  expect coverage_lines(tab)[0] == "It covers 12 of 12 batches"
+    and plan_totals(tab)[0] == "$5,649.24"
+  expect order_lines(tab) == [
+    "Sunfleck 12 bags of 5 kg 1.12 kg spare | 60 kg | $3,000.00 | 90 kg",
+    "Tidewater | 88.308 kg | $2,649.24 | 131.692 kg",
+  ]
+  expect tab.count(css(".brew-sheet")) == 6 and tab.is_visible("Batches 6–12")
+  expect tab.texts(css("[data-first='1'] li"))[9..]
+    == ["6,666 g Lodestar", "568 g Sunfleck", "852 g Tidewater"]
+  expect not tab.has_text(css("[data-first='6']"), "Lodestar")
+}
 
 test "the estimates are stated on the page" {
   tab = open_tab("/")
